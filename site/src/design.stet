@@ -1,0 +1,98 @@
+// What the player decides: where the nozzles and basins go, and how much water the hub holds.
+import json { Json }
+import ./drop { Throw }
+import ./water { BasinSlot, HubLevel }
+import ./wheel { Tile }
+
+pub const max_nozzles = 8
+
+// A basin covers this many tiles on each side of its middle one.
+pub const basin_reach = 3
+
+// A lean is in degrees from straight up, toward spinward. A speed is in tenths of a meter a second.
+pub const max_lean = 70
+pub const min_speed = 20
+pub const max_speed = 140
+pub type Lean = Int where -max_lean <= it <= max_lean
+pub type Speed = Int where min_speed <= it <= max_speed
+pub type Percent = Int where 0 <= it <= 100
+
+pub data Nozzle { tile: Tile, lean: Lean = 0, speed: Speed = 60 }
+pub Nozzle is Json
+
+pub type Kind = nozzle | basin
+
+// One of a design's nozzles or basins, by its place in that list.
+pub data Piece { kind: Kind, index: Size }
+
+// A basin is named by its middle tile. A nozzle may stand in a basin.
+pub data Design { nozzles: List<Nozzle> = [], basins: List<Tile> = [], hub_percent: Percent = 50 }
+  where nozzles.size <= max_nozzles and basins.size <= water.max_basins
+
+pub Design is Json
+
+pub fn Nozzle.throw(self) -> Throw {
+  Throw {
+    bearing: wheel.bearing_of_tile(@tile),
+    lean: F64(@lean).to_radians(),
+    speed: F64(@speed) / 10.0,
+  }
+}
+
+pub fn Design.hub_level(self) -> HubLevel { @hub_percent * water.hub_capacity / 100 }
+
+pub fn Design.basin_over(self, tile: Tile) -> BasinSlot? {
+  try @basins.find_where(middle => wheel.steps_between(middle, tile) <= basin_reach)
+}
+
+// The tiles on which the pieces of one kind stand.
+pub fn Design.tiles_of(self, kind: Kind) -> List<Tile> {
+  match kind {
+    :nozzle => @nozzles.map(nozzle => nozzle.tile)
+    :basin => @basins
+  }
+}
+
+pub fn Design.pieces(self) -> List<Piece> {
+  List.filled_by(@nozzles.size, index => Piece { kind: :nozzle, index })
+    + List.filled_by(@basins.size, index => Piece { kind: :basin, index })
+}
+
+// Whether a piece could stand on this tile without touching another of its kind.
+pub fn Design.has_room(self, piece: Piece, tile: Tile) -> Bool {
+  gap = if piece.kind == :basin { 2 * basin_reach + 1 } else { 2 }
+  for index, other in @tiles_of(piece.kind) {
+    if index != piece.index and wheel.steps_between(other, tile) < gap { return false }
+  }
+
+  true
+}
+
+// Returns the new piece, or none if there's no room for it there, or no room for any more.
+pub fn Design.add(edit self, kind: Kind, tile: Tile) -> Piece? {
+  piece = Piece { kind, index: @tiles_of(kind).size }
+  if not @has_room(piece, tile) { return none }
+  match kind {
+    :nozzle if @nozzles.size < max_nozzles => @nozzles.push(Nozzle { tile })
+    :basin if @basins.size < water.max_basins => @basins.push(tile)
+    else => return none
+  }
+
+  piece
+}
+
+// The piece stays where it is if there's no room for it on that tile.
+pub fn Design.move(edit self, piece: Piece, tile: Tile) {
+  if not @has_room(piece, tile) { return }
+  match piece.kind {
+    :nozzle => @nozzles[piece.index].tile = tile
+    :basin => @basins[piece.index] = tile
+  }
+}
+
+pub fn Design.remove(edit self, piece: Piece) {
+  match piece.kind {
+    :nozzle => _ = @nozzles.remove(piece.index)
+    :basin => _ = @basins.remove(piece.index)
+  }
+}
