@@ -1,0 +1,103 @@
+// How a design earns its seals. Each delegation gives one after an unbroken dry run at its own
+// spin, and the design passes once it has them all. A trial is for one design, which can't be
+// changed, so an edit means starting a new trial with no seals.
+import ./delegation { Delegation }
+import ./design { Design }
+
+// A run takes six seconds on the page.
+pub const run_ticks = 360
+pub type Progress = Int where 0 <= it <= run_ticks
+
+// What the station saw in one tick. It `is_settled` once the spin has stopped changing, and the
+// first water that this design threw at that spin has come down.
+pub data Report {
+  guests: Delegation,
+  spin: Size,
+  is_settled: Bool = false,
+  are_guests_dry: Bool = true,
+  is_lantern_lit: Bool = false,
+  has_water: Bool = true,
+}
+
+pub type Verdict = settling | too_light | too_heavy | wet | tank_empty | lantern_dark | going_well
+
+pub fn Report.verdict(self) -> Verdict {
+  claim (result == :going_well)
+    == (@is_settled
+      and @guests.is_at_home(@spin)
+      and @are_guests_dry
+      and @is_lantern_lit
+      and @has_water)
+
+  if not @has_water { return :tank_empty }
+  if not @is_settled { return :settling }
+  if not @guests.is_at_home(@spin) {
+    return if @spin < @guests.rate { :too_light } else { :too_heavy }
+  }
+
+  if not @are_guests_dry { return :wet }
+  if @is_lantern_lit { :going_well } else { :lantern_dark }
+}
+
+// `progress` is how many ticks in a row have gone well for `guests`.
+pub type Trial {
+  pub readonly design: Design,
+  pub readonly sealed: Set<Delegation> = Set(),
+  pub readonly guests: Delegation? = none,
+  pub readonly progress: Progress = 0,
+}
+
+pub fn Trial.new(design: Design) -> Trial {
+  claim result.design == design and result.sealed.is_empty() and result.progress == 0
+
+  Trial { design }
+}
+
+pub fn Trial.observe(edit self, report: Report) {
+  spec so_far = if old @guests == report.guests { old @progress } else { 0 }
+
+  claim @design == old @design and @guests == report.guests
+  claim @progress == (if report.verdict() == :going_well { min(so_far + 1, run_ticks) } else { 0 })
+  claim every delegation: Delegation {
+    @sealed.has(delegation)
+      == ((old @sealed).has(delegation) or (delegation == report.guests and @progress == run_ticks))
+  }
+
+  if @guests != report.guests { (@guests, @progress) = (report.guests, 0) }
+  @progress = if report.verdict() == :going_well { min(@progress + 1, run_ticks) } else { 0 }
+  if @progress == run_ticks { _ = @sealed.add(report.guests) }
+}
+
+// ## What a seal stands for
+
+// Whether the `length` reports before `end` all show these guests dry, at their own spin, with the
+// display working.
+spec fn is_dry_run(reports: [Report], end: Int, length: Int, guests: Delegation) -> Bool {
+  length <= end <= reports.size and every k in end - length..end {
+    reports[k].guests == guests
+      and guests.is_at_home(reports[k].spin)
+      and reports[k].are_guests_dry
+      and reports[k].is_lantern_lit
+  }
+}
+
+spec fn trial_after(design: Design, reports: [Report]) -> Trial {
+  last = reports.last() else return Trial.new(design)
+  var trial = trial_after(design, reports[..reports.size - 1])
+  trial.observe(last)
+  trial
+}
+
+// Whatever is reported, and in whatever order, a seal means that there was a whole dry run.
+pub proof fn seals_come_only_from_dry_runs(design: Design, reports: [Report], guests: Delegation) {
+  spec trial = trial_after(design, reports)
+
+  claim if trial.guests == guests { is_dry_run(reports, reports.size, trial.progress, guests) }
+  claim if trial.sealed.has(guests) {
+    any end in 0..=reports.size { is_dry_run(reports, end, run_ticks, guests) }
+  }
+
+  if reports.size > 0 {
+    seals_come_only_from_dry_runs(design, reports[..reports.size - 1], guests)
+  }
+}

@@ -1,0 +1,40 @@
+fn good(guests: Delegation) -> Report {
+  Report { guests, spin: guests.rate, is_settled: true, is_lantern_lit: true }
+}
+
+fn Trial.observe_for(edit self, ticks: Int, report: Report) {
+  for _ in 0..ticks { @observe(report) }
+}
+
+test "a seal takes 360 good ticks" {
+  var trial = Trial.new(Design {})
+  trial.observe_for(359, good(:mars))
+  expect trial.sealed.is_empty()
+  trial.observe(good(:mars))
+  expect trial.sealed == Set.of([Delegation.mars])
+}
+
+test "one bad tick starts the run again" {
+  (bad, verdict) = each(
+    (Report { ..good(:mars), are_guests_dry: false }, Verdict.wet),
+    (Report { ..good(:mars), is_lantern_lit: false }, Verdict.lantern_dark),
+    (Report { ..good(:mars), has_water: false }, Verdict.tank_empty),
+    (Report { ..good(:mars), is_settled: false }, Verdict.settling),
+    (Report { ..good(:mars), spin: 598_000 }, Verdict.too_light),
+    (Report { ..good(:mars), spin: 623_000 }, Verdict.too_heavy),
+  )
+  expect bad.verdict() == verdict
+
+  var trial = Trial.new(Design {})
+  trial.observe_for(359, good(:mars))
+  trial.observe(bad)
+  trial.observe_for(359, good(:mars))
+  expect trial.sealed.is_empty()
+}
+
+test "one delegation's run doesn't count toward another's" {
+  var trial = Trial.new(Design {})
+  trial.observe_for(300, good(:mars))
+  trial.observe_for(300, good(:earth))
+  expect trial.sealed.is_empty() and trial.progress == 300
+}
