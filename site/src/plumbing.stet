@@ -1,0 +1,67 @@
+// How water that has come down finds its way back to the rim tank, and the pump that feeds the hub.
+import ./design { Design }
+import ./water { HubLevel, Place, Water }
+import ./wheel { Tile }
+
+const pumped_per_tick = 10
+
+// A basin is topped up to this level, so that it never looks empty.
+pub const resting_level = 30
+
+// A basin drains one drop a tick for each this many that it holds. So it can keep up with three
+// jets, and a fourth makes it overflow.
+const drops_per_outflow = 40
+
+// Each tile's drain takes a drop once in this many ticks.
+const ticks_per_seep = 20
+
+// Moves the hub tank toward `goal`.
+pub fn pump(edit water: Water, goal: HubLevel) {
+  claim min(old water.hub_tank, goal) <= water.hub_tank <= max(old water.hub_tank, goal)
+
+  if water.hub_tank < goal {
+    water.pour(:rim_tank, :hub_tank, min(goal - water.hub_tank, pumped_per_tick))
+  } else {
+    water.pour(:hub_tank, :rim_tank, min(water.hub_tank - goal, pumped_per_tick))
+  }
+}
+
+// Where water that reaches this tile goes: into a basin if there's one with room, or else onto the
+// floor.
+pub fn place_at(tile: Tile, water: Water, design: Design) -> Place {
+  claim water.room_in(result) > 0
+
+  slot = design.basin_over(tile) else return :puddle(tile)
+  if water.room_in(:basin(slot)) > 0 { :basin(slot) } else { :puddle(tile) }
+}
+
+pub fn drain_basins(edit water: Water, design: Design) {
+  for slot in 0..water.basins.size {
+    level = water.basins[slot]
+    if slot >= design.basins.size {
+      water.pour(:basin(slot), :rim_tank, level)
+    } else if level < resting_level {
+      water.pour(:rim_tank, :basin(slot), 1)
+    } else {
+      water.pour(:basin(slot), :rim_tank, level / drops_per_outflow)
+    }
+  }
+}
+
+// Puddles level out, run into any basin that they reach, and slowly seep away.
+pub fn drain_floor(edit water: Water, design: Design, tick: Int) {
+  for step in 0..wheel.tile_count {
+    // Sweeping each way in turn keeps puddles from creeping in one direction.
+    tile = wheel.wrap(if tick % 2 == 0 { step } else { -step })
+    if water.puddles[tile] == 0 { continue }
+    water.pour(:puddle(tile), place_at(tile, water, design), water.puddles[tile])
+    spread(edit water, design, tile, wheel.wrap(tile + 1))
+    spread(edit water, design, tile, wheel.wrap(tile - 1))
+    if (tick + tile * 7) % ticks_per_seep == 0 { water.pour(:puddle(tile), :rim_tank, 1) }
+  }
+}
+
+fn spread(edit water: Water, design: Design, from: Tile, to: Tile) {
+  excess = max(water.puddles[from] - water.puddles[to], 0)
+  water.pour(:puddle(from), place_at(to, water, design), excess / 2)
+}
