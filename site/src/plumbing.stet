@@ -1,5 +1,6 @@
 // How water that has come down finds its way back to the rim tank, and the pump that feeds the hub.
 import ./design { Design }
+import ./visit { Landing }
 import ./water { HubLevel, Place, Water }
 import ./wheel { Tile }
 
@@ -18,6 +19,9 @@ const ticks_per_seep = 20
 // Moves the hub tank toward `goal`.
 pub fn pump(edit water: Water, goal: HubLevel) {
   claim min(old water.hub_tank, goal) <= water.hub_tank <= max(old water.hub_tank, goal)
+  claim if old water.rim_tank > 0 and old water.hub_tank != goal {
+    water.hub_tank != old water.hub_tank
+  }
 
   if water.hub_tank < goal {
     water.pour(:rim_tank, :hub_tank, min(goal - water.hub_tank, pumped_per_tick))
@@ -28,11 +32,22 @@ pub fn pump(edit water: Water, goal: HubLevel) {
 
 // Where water that reaches this tile goes: into a basin if there's one with room, or else onto the
 // floor.
-pub fn place_at(tile: Tile, water: Water, design: Design) -> Place {
+fn place_at(tile: Tile, water: Water, design: Design) -> Place {
   claim water.room_in(result) > 0
 
   slot = design.basin_over(tile) else return :puddle(tile)
   if water.room_in(:basin(slot)) > 0 { :basin(slot) } else { :puddle(tile) }
+}
+
+// Water that hits a guest drips onto their rug, and what a full hub can't take is piped to the rim.
+pub fn place_for(landing: Landing, water: Water, design: Design) -> Place {
+  claim water.room_in(result) > 0
+  claim if landing is :floor(tile) and design.basin_over(tile) is none { result == :puddle(tile) }
+
+  match landing {
+    :hub => if water.room_in(:hub_tank) > 0 { :hub_tank } else { :rim_tank }
+    :floor(tile) | :guest(tile) => place_at(tile, water, design)
+  }
 }
 
 pub fn drain_basins(edit water: Water, design: Design) {

@@ -81,11 +81,15 @@ spec fn is_dry_run(reports: [Report], end: Int, length: Int, guests: Delegation)
   }
 }
 
+pub spec fn after_observing(trial: Trial, report: Report) -> Trial {
+  var after = trial
+  after.observe(report)
+  after
+}
+
 spec fn trial_after(design: Design, reports: [Report]) -> Trial {
   last = reports.last() else return Trial.new(design)
-  var trial = trial_after(design, reports[..reports.size - 1])
-  trial.observe(last)
-  trial
+  after_observing(trial_after(design, reports[..reports.size - 1]), last)
 }
 
 // Whatever is reported, and in whatever order, a seal means that there was a whole dry run.

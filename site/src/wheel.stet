@@ -32,9 +32,10 @@ pub fn bearing_of(point: Point) -> F64 { (-point.x).atan2(point.y) }
 pub fn height_of(point: Point) -> F64 { floor_radius - point.length() }
 
 // Turns a point clockwise about the axle.
-pub fn turned(point: Point, angle: F64) -> Point {
-  point.rotate(vectors.vec2(angle.cos(), angle.sin()))
-}
+pub fn turned(point: Point, angle: F64) -> Point { point.rotate(turning(angle)) }
+
+// What `rotate` takes, to turn many points by one angle.
+pub fn turning(angle: F64) -> Point { vectors.vec2(angle.cos(), angle.sin()) }
 
 // The angle from one bearing to another, by the shorter way round.
 pub fn angle_between(from: F64, to: F64) -> F64 { (to - from + pi).floor_mod(tau) - pi }

@@ -1,0 +1,175 @@
+// The embassy itself, one tick at a time. It knows nothing of how it is being looked at.
+import math { tau }
+import shading { random }
+import ./commission { Commission }
+import ./design { Design, Nozzle }
+import ./drop { Drop, Pose, Throw }
+import ./plumbing
+import ./spin { Momentum }
+import ./trial { Report, Trial }
+import ./visit { Landing, Visit }
+import ./water { Water }
+import ./wheel { Point, Tile }
+
+// A nozzle's flutter repeats after this many ticks. A run is longer, so it sees every drop that
+// the nozzle will ever throw.
+const flutter_ticks = 90
+
+// A lantern stays lit, and a splashed guest stays wet, for this many ticks.
+const linger_ticks = 40
+
+// `at` is as seen from the floor.
+pub data Splash { at: Point, landing: Landing, tick: Int }
+
+// `steady_since` is the tick at which the spin, the design or the guests last changed. `splashes`
+// has those of the last `linger_ticks`.
+pub type Station {
+  pub readonly commission: Commission,
+  pub readonly trial: Trial,
+  pub readonly water: Water,
+  pub readonly visit: Visit,
+  pub readonly momentum: Momentum,
+  pub readonly tick: Int = 0,
+  pub readonly angle: F64 = 0.0,
+  pub readonly splashes: List<Splash> = [],
+  steady_since: Int = 0,
+  lit_until: Int = 0,
+}
+
+pub fn Station.new(commission: Commission, design: Design) -> Station {
+  claim result.trial.design == design and result.trial.sealed.is_empty()
+
+  visit = commission.visits[0]
+  Station {
+    commission,
+    trial: Trial.new(design),
+    water: Water.new(design.hub_level()),
+    visit,
+    momentum: commission.momentum_for(visit),
+  }
+}
+
+// ## What the player can do
+
+// Any change to the design loses all of its seals.
+pub fn Station.redesign(edit self, design: Design) {
+  claim @trial.design == design
+  claim if design != old @trial.design { @trial.sealed.is_empty() and @trial.progress == 0 }
+
+  if design == @trial.design { return }
+  (@trial, @steady_since) = (Trial.new(design), @tick)
+}
+
+pub fn Station.receive(edit self, visit: Visit) {
+  claim @visit.guests == visit.guests and @visit.rugs == visit.rugs
+  claim identical(@trial, old @trial)
+
+  if visit == @visit { return }
+  (@visit, @steady_since, @lit_until) = (visit, @tick, 0)
+}
+
+// ## What can be seen
+
+pub fn Station.rate(self) -> Size { spin.rate_of(@momentum, @water.hub_tank) }
+
+pub fn Station.pose(self) -> Pose {
+  Pose { tick: @tick, angle: @angle, spin: spin.in_radians(@rate()) }
+}
+
+pub fn Station.is_lantern_lit(self) -> Bool { @tick < @lit_until }
+
+pub fn Station.is_wet(self, rug: Tile) -> Bool {
+  visit.has_wet_feet(rug, @water, @trial.design)
+    or @splashes.any(splash => splash.landing == :guest(rug))
+}
+
+// True once the water has all come down that was thrown before the last change, or in the first
+// flutter after it.
+fn Station.is_settled(self) -> Bool {
+  first_flutter_end = @steady_since + flutter_ticks
+  @tick > first_flutter_end and @water.flight.all(drop => drop.launched_at > first_flutter_end)
+}
+
+pub fn Station.report(self) -> Report {
+  claim result.guests == @visit.guests and result.spin == @rate()
+  claim result.are_guests_dry == every rug in @visit.rugs { not @is_wet(rug) }
+
+  Report {
+    guests: @visit.guests,
+    spin: @rate(),
+    is_settled: @is_settled(),
+    are_guests_dry: not @visit.rugs.any(rug => @is_wet(rug)),
+    is_lantern_lit: @is_lantern_lit(),
+    has_water: @water.rim_tank > 0,
+  }
+}
+
+pub fn Station.has_passed(self) -> Bool {
+  claim result == every visit in @commission.visits { @trial.sealed.has(visit.guests) }
+
+  @commission.visits.all(visit => @trial.sealed.has(visit.guests))
+}
+
+// ## Time passing
+
+pub fn Station.step(edit self) {
+  // The trial is told what is really there, and nothing else changes it.
+  claim identical(@trial, trial.after_observing(old @trial, @report()))
+
+  // No run makes progress while a guest stands in water, or at another spin than theirs.
+  claim if @trial.progress > 0 {
+    @visit.guests.is_at_home(@rate()) and every rug in @visit.rugs { @water.puddles[rug] == 0 }
+  }
+
+  @turn()
+  plumbing.drain_basins(edit @water, @trial.design)
+  plumbing.drain_floor(edit @water, @trial.design, @tick)
+  @bring_drops_down()
+  @adjust_spin()
+  @run_nozzles()
+  @trial.observe(@report())
+}
+
+fn Station.turn(edit self) {
+  next = @pose().after(1)
+  (@tick, @angle) = (next.tick, next.angle.floor_mod(tau))
+}
+
+fn Station.adjust_spin(edit self) {
+  (momentum, hub_level) = (@commission.momentum_for(@visit), @trial.design.hub_level())
+  @momentum = spin.after_thrust(@momentum, momentum)
+  plumbing.pump(edit @water, hub_level)
+  if @momentum != momentum or @water.hub_tank != hub_level { @steady_since = @tick }
+}
+
+fn Station.bring_drops_down(edit self) {
+  now = @tick
+  @splashes.retain(splash => now - splash.tick < linger_ticks)
+
+  (to_floor, lantern) = (wheel.turning(-@angle), @visit.lantern.center())
+  for index in reverse 0..@water.flight.size {
+    at = @water.flight[index].seen_from_outside(now).rotate(to_floor)
+    if (at - lantern).length() <= visit.lantern_radius { @lit_until = now + linger_ticks }
+    landing = @visit.landing_at(at) else continue
+    @water.land(index, plumbing.place_for(landing, @water, @trial.design))
+    @splashes.push(Splash { at, landing, tick: now })
+  }
+}
+
+fn Station.run_nozzles(edit self) {
+  pose = @pose()
+  for index, nozzle in @trial.design.nozzles {
+    drop = Drop.thrown(fluttered(nozzle, @tick), pose)
+    if not @water.launch(Drop { ..drop, nozzle: index }) { return }
+  }
+}
+
+// No two drops in a row leave quite alike, so a jet fans out a little as it goes.
+fn fluttered(nozzle: Nozzle, tick: Int) -> Throw {
+  (throw, seed) = (nozzle.throw(), 2 * tick.floor_mod(flutter_ticks))
+  Throw {
+    ..throw,
+    lean: throw.lean + F64(random(seed) - 0.5) * 0.016,
+    speed: throw.speed * (1.0 + F64(random(seed + 1) - 0.5) * 0.016),
+  }
+}

@@ -1,0 +1,109 @@
+import ./delegation { Delegation }
+import ./trial { Verdict }
+import ./visit { Lantern }
+
+// This jet lands on tile 14 at Earth's spin, and on tile 23 at that of Mars.
+const upright = Nozzle { tile: 10 }
+const low_lantern = Lantern { tile: 10, height: 1.0 }
+
+fn party(guests: Delegation, rug: Tile) -> Visit {
+  Visit { guests, rugs: [rug], lantern: low_lantern }
+}
+
+fn station_for(visits: List<Visit>, design: Design) -> Station {
+  Station.new(Commission { title: "", brief: "", visits, nozzles: 8, basins: 6 }, design)
+}
+
+fn Station.run(edit self, seconds: Int) {
+  for _ in 0..seconds * 60 { @step() }
+}
+
+fn verdict_after_a_while(visit: Visit, design: Design) -> Verdict {
+  var station = station_for([visit], design)
+  station.run(12)
+  expect station.has_passed() == (station.report().verdict() == :going_well)
+  station.report().verdict()
+}
+
+test "a jet lands where its forecast says, and the basin there catches all of it" {
+  var station = station_for([party(:earth, 20)], Design { nozzles: [upright], basins: [14] })
+  station.run(4)
+  expect station.splashes.size > 30
+  expect station.splashes.all(splash => splash.landing is :floor(14 | 15))
+  expect station.water.puddles.sum() == 0
+}
+
+test verdict_after_a_while {
+  party(:earth, 20), Design { nozzles: [upright], basins: [14] }     => :going_well
+  party(:earth, 20), Design { nozzles: [upright] }                   => :wet
+  party(:earth, 13), Design { nozzles: [upright] }                   => :wet
+  party(:earth, 20), Design {}                                       => :lantern_dark
+  party(:earth, 60), Design { nozzles: [upright], hub_percent: 100 } => :too_heavy
+  party(:earth, 60), Design { nozzles: [upright], hub_percent: 0 }   => :too_light
+}
+
+test "a design that suits one spin doesn't pass if it wets the guests at another" {
+  visits = [party(:earth, 27), party(:mars, 27)]
+  var station = station_for(visits, Design { nozzles: [upright], basins: [14] })
+  station.run(12)
+  station.receive(visits[1])
+  station.run(20)
+  expect station.trial.sealed == Set.of([Delegation.earth])
+  expect station.report().verdict() == :wet and not station.has_passed()
+}
+
+test "a design passes when it has run dry for everyone, until it's changed" {
+  visits = [party(:earth, 29), party(:mars, 29)]
+  design = Design { nozzles: [upright], basins: [14, 23] }
+  var station = station_for(visits, design)
+  station.run(12)
+  expect not station.has_passed()
+  station.receive(visits[1])
+  station.run(14)
+  expect station.has_passed()
+  station.redesign(design)
+  expect station.has_passed()
+  station.redesign(Design { ..design, hub_percent: 51 })
+  expect station.trial.sealed.is_empty()
+}
+
+test "a slow jet earns no seal while its first water is still on its way to the guests" {
+  drifting = Nozzle { tile: 10, lean: -70, speed: 38 }
+  visit = Visit { guests: :luna, rugs: [], lantern: Lantern { tile: 9, height: 0.8 } }
+  flight = visit.forecast(drifting.throw(), Delegation.luna.rate)
+  :floor(tile) = flight.landing else panic("this jet misses the hub")
+  expect flight.path.size > 2 * trial.run_ticks
+
+  var station = station_for([Visit { ..visit, rugs: [tile] }], Design { nozzles: [drifting] })
+  station.run(40)
+  expect station.is_lantern_lit() and station.trial.sealed.is_empty()
+}
+
+test "pumping water to the hub speeds the wheel up, with no help from the thrusters" {
+  var station = station_for([party(:earth, 60)], Design {})
+  (rate, momentum) = (station.rate(), station.momentum)
+  station.redesign(Design { hub_percent: 100 })
+  station.run(3)
+  expect station.water.hub_tank == 2400 and station.momentum == momentum
+  expect rate * 104 / 100 < station.rate() < rate * 105 / 100
+}
+
+test "slow jets can empty the rim tank, and then the display isn't working" {
+  nozzles = List.filled_by(8, k => Nozzle { tile: k * 15, lean: -70, speed: 38 })
+  var station = station_for([party(:luna, 7)], Design { nozzles })
+  station.run(12)
+  expect station.report().verdict() == :tank_empty
+}
+
+test "any design can be run, and then swapped for any other" (
+  first: Design,
+  second: Design,
+  guests: Delegation,
+) {
+  var station = station_for([party(:kepler, 40)], first)
+  station.run(2)
+  station.redesign(second)
+  station.receive(party(guests, 90))
+  station.run(2)
+  expect station.water.flight.all(drop => drop.seen_from_outside(station.tick).length() < 10.0)
+}
