@@ -4,7 +4,7 @@ import ./drop { Throw }
 import ./water { BasinSlot, HubLevel }
 import ./wheel { Tile }
 
-pub const max_nozzles = 8
+pub const max_nozzles = 12
 
 // A basin covers this many tiles on each side of its middle one.
 pub const basin_reach = 3

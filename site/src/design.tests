@@ -19,14 +19,14 @@ test "a piece can move within its own place, but not onto another" {
   expect design.basins == [12, 30]
 }
 
-test "there are never more than eight nozzles or six basins" {
+test "there are never more than twelve nozzles or six basins" {
   var design = Design {}
-  for tile in 0..120 by 10 {
+  for tile in 0..120 by 8 {
     _ = design.add(:nozzle, tile)
     _ = design.add(:basin, tile)
   }
 
-  expect design.nozzles.size == 8 and design.basins.size == 6
+  expect design.nozzles.size == 12 and design.basins.size == 6
 }
 
 test "no edits leave a tile under two basins" (edits: List<Edit>) {

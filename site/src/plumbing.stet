@@ -4,7 +4,8 @@ import ./visit { Landing }
 import ./water { HubLevel, Place, Water }
 import ./wheel { Tile }
 
-const pumped_per_tick = 10
+// The pump can keep up even if every nozzle is aimed at the hub.
+const pumped_per_tick = design.max_nozzles
 
 // A basin is topped up to this level, so that it never looks empty.
 pub const resting_level = 30

@@ -43,9 +43,9 @@ test "a basin is topped up, and gives its water back when it's taken away" {
 test "the pump works both ways, and stops at its goal" {
   var water = Water.new(100)
   pump(edit water, 115)
-  expect water.hub_tank == 110
+  expect water.hub_tank == 112
   pump(edit water, 115)
   expect water.hub_tank == 115
   pump(edit water, 0)
-  expect water.hub_tank == 105
+  expect water.hub_tank == 103
 }

@@ -18,6 +18,10 @@ const flutter_ticks = 90
 // A lantern stays lit, and a splashed guest stays wet, for this many ticks.
 const linger_ticks = 40
 
+// Drops that land in the hub come in bunches, which the pump needs a tick or two to clear. That
+// doesn't count as a change of spin.
+const hub_slack = 60
+
 // `at` is as seen from the floor.
 pub data Splash { at: Point, landing: Landing, tick: Int }
 
@@ -139,7 +143,9 @@ fn Station.adjust_spin(edit self) {
   (momentum, hub_level) = (@commission.momentum_for(@visit), @trial.design.hub_level())
   @momentum = spin.after_thrust(@momentum, momentum)
   plumbing.pump(edit @water, hub_level)
-  if @momentum != momentum or @water.hub_tank != hub_level { @steady_since = @tick }
+  if @momentum != momentum or (@water.hub_tank - hub_level).abs() > hub_slack {
+    @steady_since = @tick
+  }
 }
 
 fn Station.bring_drops_down(edit self) {

@@ -1,0 +1,55 @@
+import math { tau }
+import test_tabs { BrowserTab, css, open_blank_tab, open_tab, wait }
+
+with test_tabs
+
+test "a browser with no GPU is told so" {
+  expect open_tab("/").is_visible("This page needs WebGPU.")
+}
+
+// ## The picture
+
+fn open_with_gpu() -> BrowserTab {
+  tab = open_blank_tab()
+  tab.add_gpu()
+  tab.resize(480, 480)
+  tab.visit("/")
+  wait(50ms)
+  tab
+}
+
+// The canvas's pixel that is `height` meters above a tile. This is worked out afresh, so that it
+// shares no mistake with the page.
+fn pixel_above(tab: BrowserTab, tile: F64, height: F64) -> (F64, F64) {
+  canvas = tab.bounding_box(css("canvas"))
+  (angle, radius) = (tile / 120.0 * tau, (10.0 - height) * min(canvas.width, canvas.height) / 24.0)
+  (canvas.width / 2.0 - radius * angle.sin(), canvas.height / 2.0 + radius * angle.cos())
+}
+
+type Shade = dark | blue | gold | white | green | red | violet | dull
+
+fn shade_above(tab: BrowserTab, tile: F64, height: F64) -> Shade {
+  (x, y) = pixel_above(tab, tile, height)
+  color = tab.color_at(css("canvas"), x, y)
+  (r, g, b) = (color.r, color.g, color.b)
+  if max(r, max(g, b)) < 90 { return :dark }
+  if min(r, min(g, b)) > 160 and (r - b).abs() < 40 { return :white }
+  if b > r + 40 and g > r { return :blue }
+  if g > r + 30 and g > b + 30 { return :green }
+  if b > g + 30 and r > g { return :violet }
+  if r > g + 60 { return :red }
+  if r > b + 40 { :gold } else { :dull }
+}
+
+test "the wheel has a floor, water in its rim tank, and jets that curve across it" {
+  set_time_limit(2m)
+  tab = open_with_gpu()
+  expect shade_above(tab, 10.0, -0.06) == :white
+  expect shade_above(tab, 12.0, -1.1) == :blue
+  expect shade_above(tab, 12.0, -0.75) == :dark
+
+  // The jet from tile 12 passes these two places at Trappist's spin, and not the third.
+  expect shade_above(tab, 7.0, 2.4) is :blue | :white
+  expect shade_above(tab, 1.4, 4.2) is :blue | :white
+  expect shade_above(tab, 7.0, 4.2) == :dark
+}

@@ -1,0 +1,93 @@
+// Draws the whole picture, from the back to the front.
+import browser
+import gpu
+import graphics as g
+import shading as s { Rgb, Vec2 }
+import ../world { World }
+import ./hull { Hull }
+import ./jets
+import ./lens { Lens }
+
+pub fn draw(world: World, canvas: HTMLCanvasElement) {
+  var frame = g.Frame.new(canvas)
+  pixel_size = 24.0 / F32(min(frame.width, frame.height))
+  size = s.vec2(F32(frame.width), F32(frame.height)) * pixel_size
+  lens = Lens {
+    view: s.Camera2d { top_left: size * -0.5, size },
+    turn: s.direction(0),
+    pixel: pixel_size,
+    time: F32(world.station.tick % 216_000) / 60,
+  }
+
+  scene = frame.render_to_texture(frame.width, frame.height, s.black.opaque(), (edit pass) => {
+    pass.camera = lens.view
+    draw_wheel(edit pass, world, lens)
+    draw_water(edit pass, world, lens)
+  })
+
+  glow = glow_of(edit frame, scene)
+  frame.render_to_screen(s.black, (edit pass) => pass.fill(pixel => {
+    color = pixel.sample(scene, pixel.uv).rgb() + pixel.sample(glow, pixel.uv).rgb() * 0.55
+    color.map(s.tanh)
+  }))
+}
+
+fn draw_wheel(edit pass: g.RenderPass, world: World, lens: Lens) {
+  pass.draw_quads(
+    gpu.Buffer.of([Hull.of(world.station, s.rgb(0.7, 0.3, 1.0))]),
+    :premultiplied,
+    _ => s.Quad.square(Vec2.zero(), hull.outer_radius + 0.2),
+    (pixel, it) => it.color_at(pixel.position_2d(), lens),
+  )
+}
+
+fn draw_water(edit pass: g.RenderPass, world: World, lens: Lens) {
+  pass.draw_quads(
+    gpu.Buffer.of(jets.streaks(world.station, lens)),
+    :premultiplied,
+    streak => streak.quad(lens),
+    (pixel, streak) => streak.color_at(pixel.position_2d(), lens),
+  )
+}
+
+// ## The glow round bright things
+
+const glow_rows = 200
+
+fn glow_of(edit frame: g.Frame, scene: g.Texture) -> g.Texture {
+  columns = (glow_rows * frame.width / frame.height).clamp(1, 1000)
+  texel = s.vec2(1 / F32(columns), 1 / F32(glow_rows))
+  bright = frame.render_to_texture(columns, glow_rows, s.transparent, (edit pass) => {
+    pass.fill(pixel => highlights(scene, pixel.uv, texel))
+  })
+
+  across = frame.render_to_texture(columns, glow_rows, s.transparent, (edit pass) => {
+    pass.fill(pixel => blurred(bright, pixel.uv, s.vec2(texel.x, 0)))
+  })
+
+  frame.render_to_texture(columns, glow_rows, s.transparent, (edit pass) => {
+    pass.fill(pixel => blurred(across, pixel.uv, s.vec2(0, texel.y)))
+  })
+}
+
+// Several samples are averaged, or a thin jet would flicker as it crossed the coarser pixels.
+fn highlights(scene: g.Texture, uv: Vec2, texel: Vec2) -> Rgb {
+  var sum = s.black
+  for x in -1..=1 {
+    for y in -1..=1 {
+      color = scene.sample(uv + s.vec2(F32(x), F32(y)) * texel / 3).rgb()
+      sum += color * s.smoothstep(0.3, 1.4, color.r + color.g + color.b)
+    }
+  }
+
+  sum / 9
+}
+
+fn blurred(texture: g.Texture, uv: Vec2, step: Vec2) -> Rgb {
+  var sum = s.black
+  for k in -6..=6 {
+    sum += texture.sample(uv + step * F32(k)).rgb() * s.exp(F32(k * k) * -0.07)
+  }
+
+  sum / 6.5
+}
