@@ -2,6 +2,7 @@
 import browser
 import gpu
 import graphics
+import ./camera { Viewpoint }
 import ./commissions
 import ./draw/scene
 import ./world { World }
@@ -53,6 +54,16 @@ view Page() {
       aria-label="Fountains inside a spinning wheel"
       on.mount={@screen = element}
     ></canvas>
+    <div class="segmented viewpoints" role="group" aria-label="Viewpoint">
+      for viewpoint in Viewpoint.all {
+        <button
+          aria-pressed={@world.camera.viewpoint == viewpoint}
+          on.click={@world.camera.look_from(viewpoint)}
+        >
+          {viewpoint.title}
+        </button>
+      }
+    </div>
     if @has_gpu == false { <p>"This page needs WebGPU."</p> }
   </main>
 }

@@ -53,3 +53,39 @@ test "the wheel has a floor, water in its rim tank, and jets that curve across i
   expect shade_above(tab, 1.4, 4.2) is :blue | :white
   expect shade_above(tab, 7.0, 4.2) == :dark
 }
+
+// Lets time pass quickly, by drawing only the last few frames.
+fn skip_ahead(tab: BrowserTab, time: Duration) {
+  tab.set_gpu_drawing(false)
+  wait(time - 50ms)
+  tab.set_gpu_drawing(true)
+  wait(50ms)
+}
+
+// Whether the shade is found at this height, above any tile in the range.
+fn is_found(tab: BrowserTab, shade: Shade, from: Int, to: Int, height: F64) -> Bool {
+  for tile in from..=to {
+    if shade_above(tab, F64(tile), height) == shade { return true }
+  }
+
+  false
+}
+
+test "from the floor the planet goes round, and from outside the wheel does" {
+  set_time_limit(3m)
+  tab = open_with_gpu()
+  expect is_found(tab, :violet, 76, 80, -3.2)
+  skip_ahead(tab, 4s)
+  expect not is_found(tab, :violet, 76, 80, -3.2)
+  expect is_found(tab, :violet, 46, 50, -3.2)
+  expect shade_above(tab, 7.0, 2.4) is :blue | :white
+  expect not is_found(tab, :gold, 0, 40, 5.0)
+
+  tab.click("Outside")
+  skip_ahead(tab, 4s)
+  expect is_found(tab, :violet, 44, 48, -3.2)
+  expect shade_above(tab, 7.0, 2.4) is not :blue | :white
+
+  // The gilded drops' trails have left the jets.
+  expect is_found(tab, :gold, 0, 119, 5.0)
+}

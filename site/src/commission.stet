@@ -1,17 +1,19 @@
 // A job for the player: who is coming, and what there is to work with.
-import ./design { Design, Kind, Percent }
+import ./design { Design, Kind }
 import ./spin { Momentum }
 import ./visit { Visit }
 
-// `thrust` is how much of the right spin the thrusters can give, and `sketch` is the design that
-// the player is first handed.
+// The percentage of the right spin that the thrusters can give.
+pub type Thrust = Int where 90 <= it <= 100
+
+// `sketch` is the design that the player is first handed.
 pub data Commission {
   title: Text,
   brief: Text,
   visits: List<Visit>,
   nozzles: Size,
   basins: Size,
-  thrust: Percent = 100,
+  thrust: Thrust = 100,
   sketch: Design = Design {},
 } where visits.size > 0
 

@@ -1,9 +1,10 @@
 // The station, and the way that it is being looked at.
+import ./camera { Camera, Viewpoint }
 import ./commission { Commission }
 import ./design { Design }
 import ./station { Station }
 
-pub type World { pub readonly station: Station }
+pub type World { pub readonly station: Station, pub camera: Camera = Camera.new() }
 
 // The fountain has been running for a while when the player walks in.
 const warm_up_ticks = 330
@@ -14,4 +15,23 @@ pub fn World.new(commission: Commission, design: Design) -> World {
   World { station }
 }
 
-pub fn World.step(edit self) { @station.step() }
+pub fn World.step(edit self) {
+  @station.step()
+  @camera.step(@station.pose().spin, @station.visit.host_bearing())
+}
+
+// ## The viewpoint changes nothing
+
+// A tick does the same to the station, down to the last drop, whichever camera is watching.
+pub proof fn viewpoints_change_nothing(world: World, mine: Camera, yours: Camera) {
+  claim if step_through(world, mine) is some(my_station)
+      and step_through(world, yours) is some(your_station) {
+    identical(my_station, your_station)
+  }
+}
+
+fn step_through(world: World, camera: Camera) -> Station? {
+  var watched = World { ..world, camera }
+  watched.step()
+  watched.station
+}

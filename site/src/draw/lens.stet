@@ -4,13 +4,28 @@
 // with it. All colors here are premultiplied, so one with no alpha only adds light.
 import math { pi, tau }
 import shading as s { Quad, Rgb, Rgba, Vec2, smoothstep, vec2 }
+import vectors
 import ../wheel
+import ../world { World }
 
 pub const floor_radius = F32(wheel.floor_radius)
 pub const tile_angle = F32(wheel.tile_angle)
 
 // `turn` is the direction to which the wheel is turned on the screen. `time` is in seconds.
 pub data Lens { view: s.Camera2d, turn: Vec2, pixel: F32, time: F32 }
+
+// Shaders' clocks start again each hour, since an F32 would lose track of a longer time.
+const ticks_in_an_hour = 216_000
+
+pub fn Lens.of(world: World, width: Int, height: Int) -> Lens {
+  canvas = vectors.vec2(F64(width), F64(height))
+  Lens {
+    view: world.camera.view(canvas),
+    turn: wheel.turning(world.camera.framing.turn).to_f32(),
+    pixel: F32(world.camera.meters_per_pixel(canvas)),
+    time: F32(world.station.tick % ticks_in_an_hour) / 60,
+  }
+}
 
 pub fn Lens.to_screen(self, on_wheel: Vec2) -> Vec2 { on_wheel.rotate(@turn) }
 

@@ -7,20 +7,14 @@ import ../world { World }
 import ./hull { Hull }
 import ./jets
 import ./lens { Lens }
+import ./sky { Planet, Sky }
 
 pub fn draw(world: World, canvas: HTMLCanvasElement) {
   var frame = g.Frame.new(canvas)
-  pixel_size = 24.0 / F32(min(frame.width, frame.height))
-  size = s.vec2(F32(frame.width), F32(frame.height)) * pixel_size
-  lens = Lens {
-    view: s.Camera2d { top_left: size * -0.5, size },
-    turn: s.direction(0),
-    pixel: pixel_size,
-    time: F32(world.station.tick % 216_000) / 60,
-  }
-
+  lens = Lens.of(world, frame.width, frame.height)
   scene = frame.render_to_texture(frame.width, frame.height, s.black.opaque(), (edit pass) => {
     pass.camera = lens.view
+    draw_sky(edit pass, world, lens)
     draw_wheel(edit pass, world, lens)
     draw_water(edit pass, world, lens)
   })
@@ -30,6 +24,25 @@ pub fn draw(world: World, canvas: HTMLCanvasElement) {
     color = pixel.sample(scene, pixel.uv).rgb() + pixel.sample(glow, pixel.uv).rgb() * 0.55
     color.map(s.tanh)
   }))
+}
+
+const stars = sky.stars()
+
+fn draw_sky(edit pass: g.RenderPass, world: World, lens: Lens) {
+  (space, guests) = (Sky.of(world), world.station.visit.guests)
+  pass.fill(pixel => space.color_at(pixel.position_2d()))
+  pass.draw_quads(
+    gpu.Buffer.of(stars),
+    :premultiplied,
+    star => star.quad(space, lens),
+    (pixel, star) => star.color_at(pixel.position_2d(), space, lens),
+  )
+  pass.draw_quads(
+    gpu.Buffer.of([Planet.between(guests, guests, 1)]),
+    :premultiplied,
+    planet => planet.quad(space),
+    (pixel, planet) => planet.color_at(pixel.position_2d(), space, lens),
+  )
 }
 
 fn draw_wheel(edit pass: g.RenderPass, world: World, lens: Lens) {
@@ -43,7 +56,7 @@ fn draw_wheel(edit pass: g.RenderPass, world: World, lens: Lens) {
 
 fn draw_water(edit pass: g.RenderPass, world: World, lens: Lens) {
   pass.draw_quads(
-    gpu.Buffer.of(jets.streaks(world.station, lens)),
+    gpu.Buffer.of(jets.streaks(world)),
     :premultiplied,
     streak => streak.quad(lens),
     (pixel, streak) => streak.color_at(pixel.position_2d(), lens),
@@ -76,7 +89,7 @@ fn highlights(scene: g.Texture, uv: Vec2, texel: Vec2) -> Rgb {
   for x in -1..=1 {
     for y in -1..=1 {
       color = scene.sample(uv + s.vec2(F32(x), F32(y)) * texel / 3).rgb()
-      sum += color * s.smoothstep(0.3, 1.4, color.r + color.g + color.b)
+      sum += color * s.smoothstep(0.6, 1.3, max(color.r, max(color.g, color.b)))
     }
   }
 
