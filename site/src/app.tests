@@ -89,3 +89,14 @@ test "from the floor the planet goes round, and from outside the wheel does" {
   // The gilded drops' trails have left the jets.
   expect is_found(tab, :gold, 0, 119, 5.0)
 }
+
+test "the hub is half full, and jets go from brass nozzles to basins, where they splash" {
+  set_time_limit(2m)
+  tab = open_with_gpu()
+  expect shade_above(tab, 5.0, 9.0) == :blue
+  expect shade_above(tab, 5.0, 9.5) == :dark
+  expect shade_above(tab, 32.0, 0.1) == :gold
+  expect shade_above(tab, 31.0, 0.1) != :gold
+  expect shade_above(tab, 22.0, -0.3) == :blue
+  expect shade_above(tab, 24.5, -0.3) != :blue
+}

@@ -16,7 +16,7 @@ import ./wheel { Point, Tile }
 const flutter_ticks = 90
 
 // A lantern stays lit, and a splashed guest stays wet, for this many ticks.
-const linger_ticks = 40
+pub const linger_ticks = 40
 
 // Drops that land in the hub come in bunches, which the pump needs a tick or two to clear. That
 // doesn't count as a change of spin.

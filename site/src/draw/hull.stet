@@ -1,14 +1,16 @@
 // The wheel itself, from the glass wall behind the fountain out to the plating.
 import math { tau }
-import shading { Rgb, Rgba, Vec2, exp, fract, noise, rgb, saturate, smoothstep, transparent, vec2 }
+import shading {
+  Quad, Rgb, Rgba, Vec2, exp, fract, noise, rgb, saturate, smoothstep, transparent, vec2,
+}
 import ../station { Station }
 import ../water
 import ./colors { brass, bright_water, deep_water, ink, ivory, lamplight }
-import ./lens { Lens, cover, floor_radius, from_nearest, light, tile_angle }
+import ./lens { Lens, Sprite, cover, floor_radius, from_nearest, light, tile_angle }
 import ./shapes { box, circle }
 
 pub const outer_radius: F32 = 11.4
-const arcade_radius: F32 = 6.75
+pub const arcade_radius: F32 = 6.75
 const tank_top: F32 = 10.66
 const tank_bottom: F32 = 11.16
 const bay_count: F32 = 24
@@ -20,20 +22,24 @@ pub fn Hull.of(station: Station, tint: Rgb) -> Hull {
   Hull { rim_level: F32(station.water.rim_tank) / F32(water.total_drops), tint }
 }
 
-pub fn Hull.color_at(self, on_screen: Vec2, lens: Lens) -> Rgba? {
-  at = lens.to_wheel(on_screen)
-  (radius, bearing) = (at.length(), (-at.x).atan2(at.y))
-  if radius > outer_radius + 0.2 { return none }
+pub Hull is Sprite {
+  fn quad(self, lens: Lens) -> Quad { Quad.square(Vec2.zero(), outer_radius + 0.2) }
 
-  var picture = rose_window(radius, bearing, @tint, lens)
-  if radius > arcade_radius - 0.2 { paint_arcade(edit picture, radius, bearing, @tint, lens) }
-  if radius > floor_radius - 0.2 {
-    paint_deck(edit picture, radius, bearing, lens)
-    paint_rim_tank(edit picture, radius, bearing, @rim_level, lens)
-    paint_plating(edit picture, radius, bearing, lens)
+  fn color_at(self, on_screen: Vec2, lens: Lens) -> Rgba? {
+    at = lens.to_wheel(on_screen)
+    (radius, bearing) = (at.length(), (-at.x).atan2(at.y))
+    if radius > outer_radius + 0.2 { return none }
+
+    var picture = rose_window(radius, bearing, @tint, lens)
+    if radius > arcade_radius - 0.2 { paint_arcade(edit picture, radius, bearing, @tint, lens) }
+    if radius > floor_radius - 0.2 {
+      paint_deck(edit picture, radius, bearing, lens)
+      paint_rim_tank(edit picture, radius, bearing, @rim_level, lens)
+      paint_plating(edit picture, radius, bearing, lens)
+    }
+
+    picture
   }
-
-  picture
 }
 
 // Smoked glass, leaded in twelve overlapping circles. It's kept dim, so that the water stands out.

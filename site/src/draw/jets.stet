@@ -3,7 +3,7 @@ import shading { Quad, Rgb, Rgba, Vec2, rgb }
 import ../drop { Drop }
 import ../wheel { Point }
 import ../world { World }
-import ./lens { Lens, light }
+import ./lens { Lens, Sprite, light }
 import ./shapes
 
 const streak_ticks = 3
@@ -74,9 +74,11 @@ fn Exposure.place_of(self, drop: Drop) -> Vec2 {
   drop.seen_from_outside(max(@tick, drop.launched_at)).rotate(@turn).to_f32()
 }
 
-pub fn Streak.quad(self, lens: Lens) -> Quad { Quad.stroke(@from, @to, @radius + lens.pixel) }
+pub Streak is Sprite {
+  fn quad(self, lens: Lens) -> Quad { Quad.stroke(@from, @to, @radius + lens.pixel) }
 
-pub fn Streak.color_at(self, on_screen: Vec2, lens: Lens) -> Rgba {
-  tail_radius = if @is_tapered { @radius * 0.3 } else { @radius }
-  light(@color * lens.inside(shapes.taper(on_screen, @from, @to, tail_radius, @radius)))
+  fn color_at(self, on_screen: Vec2, lens: Lens) -> Rgba? {
+    tail_radius = if @is_tapered { @radius * 0.3 } else { @radius }
+    light(@color * lens.inside(shapes.taper(on_screen, @from, @to, tail_radius, @radius)))
+  }
 }

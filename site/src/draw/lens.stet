@@ -11,8 +11,22 @@ import ../world { World }
 pub const floor_radius = F32(wheel.floor_radius)
 pub const tile_angle = F32(wheel.tile_angle)
 
-// `turn` is the direction to which the wheel is turned on the screen. `time` is in seconds.
-pub data Lens { view: s.Camera2d, turn: Vec2, pixel: F32, time: F32 }
+// `turn` and `sky_turn` are the directions to which the wheel and the sky are turned on the screen.
+// `sky_drift` is how fast the sky seems to go round, in radians a second. `time` is in seconds.
+pub data Lens {
+  view: s.Camera2d,
+  turn: Vec2,
+  sky_turn: Vec2,
+  sky_drift: F32,
+  pixel: F32,
+  time: F32,
+}
+
+// Anything that is drawn by cutting its shape out of a quad.
+pub trait Sprite {
+  quad(self, lens: Lens) -> Quad
+  color_at(self, on_screen: Vec2, lens: Lens) -> Rgba?
+}
 
 // Shaders' clocks start again each hour, since an F32 would lose track of a longer time.
 const ticks_in_an_hour = 216_000
@@ -22,6 +36,8 @@ pub fn Lens.of(world: World, width: Int, height: Int) -> Lens {
   Lens {
     view: world.camera.view(canvas),
     turn: wheel.turning(world.camera.framing.turn).to_f32(),
+    sky_turn: wheel.turning(world.camera.framing.turn - world.station.angle).to_f32(),
+    sky_drift: F32(world.station.pose().spin * (world.camera.detachment - 1.0)),
     pixel: F32(world.camera.meters_per_pixel(canvas)),
     time: F32(world.station.tick % ticks_in_an_hour) / 60,
   }
@@ -30,6 +46,10 @@ pub fn Lens.of(world: World, width: Int, height: Int) -> Lens {
 pub fn Lens.to_screen(self, on_wheel: Vec2) -> Vec2 { on_wheel.rotate(@turn) }
 
 pub fn Lens.to_wheel(self, on_screen: Vec2) -> Vec2 { on_screen.rotate(vec2(@turn.x, -@turn.y)) }
+
+pub fn Lens.to_sky(self, on_screen: Vec2) -> Vec2 {
+  on_screen.rotate(vec2(@sky_turn.x, -@sky_turn.y))
+}
 
 // How much of a pixel is inside a shape, given its distance from the shape's edge.
 pub fn Lens.inside(self, distance: F32) -> F32 { smoothstep(@pixel * 0.8, @pixel * -0.8, distance) }

@@ -4,10 +4,13 @@ import gpu
 import graphics as g
 import shading as s { Rgb, Vec2 }
 import ../world { World }
+import ./fittings
+import ./hub { Machinery }
 import ./hull { Hull }
 import ./jets
-import ./lens { Lens }
-import ./sky { Planet, Sky }
+import ./lens { Lens, Sprite }
+import ./sky { Planet }
+import ./spills
 
 pub fn draw(world: World, canvas: HTMLCanvasElement) {
   var frame = g.Frame.new(canvas)
@@ -29,37 +32,30 @@ pub fn draw(world: World, canvas: HTMLCanvasElement) {
 const stars = sky.stars()
 
 fn draw_sky(edit pass: g.RenderPass, world: World, lens: Lens) {
-  (space, guests) = (Sky.of(world), world.station.visit.guests)
-  pass.fill(pixel => space.color_at(pixel.position_2d()))
-  pass.draw_quads(
-    gpu.Buffer.of(stars),
-    :premultiplied,
-    star => star.quad(space, lens),
-    (pixel, star) => star.color_at(pixel.position_2d(), space, lens),
-  )
-  pass.draw_quads(
-    gpu.Buffer.of([Planet.between(guests, guests, 1)]),
-    :premultiplied,
-    planet => planet.quad(space),
-    (pixel, planet) => planet.color_at(pixel.position_2d(), space, lens),
-  )
+  guests = world.station.visit.guests
+  pass.fill(pixel => sky.nebula_at(pixel.position_2d(), lens))
+  draw_all(edit pass, stars, lens)
+  draw_all(edit pass, [Planet.between(guests, guests, 1)], lens)
 }
 
 fn draw_wheel(edit pass: g.RenderPass, world: World, lens: Lens) {
-  pass.draw_quads(
-    gpu.Buffer.of([Hull.of(world.station, s.rgb(0.7, 0.3, 1.0))]),
-    :premultiplied,
-    _ => s.Quad.square(Vec2.zero(), hull.outer_radius + 0.2),
-    (pixel, it) => it.color_at(pixel.position_2d(), lens),
-  )
+  draw_all(edit pass, [Hull.of(world.station, s.rgb(0.7, 0.3, 1.0))], lens)
+  draw_all(edit pass, [Machinery.of(world.station)], lens)
 }
 
 fn draw_water(edit pass: g.RenderPass, world: World, lens: Lens) {
+  draw_all(edit pass, fittings.pools(world.station), lens)
+  draw_all(edit pass, spills.puddles(world.station), lens)
+  draw_all(edit pass, jets.streaks(world) + spills.spray(world.station, lens), lens)
+  draw_all(edit pass, fittings.spouts(world.station), lens)
+}
+
+fn draw_all<T: Sprite + Plain>(edit pass: g.RenderPass, sprites: List<T>, lens: Lens) {
   pass.draw_quads(
-    gpu.Buffer.of(jets.streaks(world)),
+    gpu.Buffer.of(sprites),
     :premultiplied,
-    streak => streak.quad(lens),
-    (pixel, streak) => streak.color_at(pixel.position_2d(), lens),
+    sprite => sprite.quad(lens),
+    (pixel, sprite) => sprite.color_at(pixel.position_2d(), lens),
   )
 }
 

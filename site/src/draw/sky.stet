@@ -5,24 +5,9 @@ import shading {
   Quad, Rgb, Rgba, Vec2, Vec3, direction, exp, noise, random, rgb, saturate, smoothstep, vec2,
 }
 import ../delegation { Delegation }
-import ../wheel
-import ../world { World }
 import ./colors
-import ./lens { Lens, light }
+import ./lens { Lens, Sprite, light }
 import ./shapes
-
-// `turn` is the direction to which the sky is turned on the screen, and `drift` is how fast it
-// seems to go round, in radians a second.
-pub data Sky { turn: Vec2, drift: F32 }
-
-pub fn Sky.of(world: World) -> Sky {
-  Sky {
-    turn: wheel.turning(world.camera.framing.turn - world.station.angle).to_f32(),
-    drift: F32(world.station.pose().spin * (world.camera.detachment - 1.0)),
-  }
-}
-
-fn Sky.from_screen(self, on_screen: Vec2) -> Vec2 { on_screen.rotate(vec2(@turn.x, -@turn.y)) }
 
 // Noise at three scales. Rotating by a long vector also scales, and hides the noise's grid.
 fn clouds(at: Vec2) -> F32 {
@@ -31,8 +16,8 @@ fn clouds(at: Vec2) -> F32 {
     + noise(at.rotate(vec2(2.1, 4.6))) * 0.15
 }
 
-pub fn Sky.color_at(self, on_screen: Vec2) -> Rgb {
-  at = @from_screen(on_screen)
+pub fn nebula_at(on_screen: Vec2, lens: Lens) -> Rgb {
+  at = lens.to_sky(on_screen)
   haze = clouds(at * 0.16 + 40)
   band = exp(((at.y + at.x * 0.45) / 9).powi(2) * -1)
   nebula = rgb(0.004, 0.016, 0.05).mix(rgb(0.045, 0.01, 0.06), smoothstep(-16, 16, at.x))
@@ -55,20 +40,22 @@ pub fn stars() -> List<Star> {
 }
 
 // A star is smeared along the way that it seems to be going.
-fn Star.ends(self, sky: Sky) -> (Vec2, Vec2) {
-  head = @at.rotate(sky.turn)
-  (head.rotate(direction(sky.drift * -0.022 - 0.0001)), head)
+fn Star.ends(self, lens: Lens) -> (Vec2, Vec2) {
+  head = @at.rotate(lens.sky_turn)
+  (head.rotate(direction(lens.sky_drift * -0.022 - 0.0001)), head)
 }
 
-pub fn Star.quad(self, sky: Sky, lens: Lens) -> Quad {
-  (tail, head) = @ends(sky)
-  Quad.stroke(tail, head, @radius + lens.pixel)
-}
+pub Star is Sprite {
+  fn quad(self, lens: Lens) -> Quad {
+    (tail, head) = @ends(lens)
+    Quad.stroke(tail, head, @radius + lens.pixel)
+  }
 
-pub fn Star.color_at(self, on_screen: Vec2, sky: Sky, lens: Lens) -> Rgba {
-  (tail, head) = @ends(sky)
-  spread = 1 + (head - tail).length() * 5
-  light(@color * (lens.inside(shapes.taper(on_screen, tail, head, 0, @radius)) / spread))
+  fn color_at(self, on_screen: Vec2, lens: Lens) -> Rgba? {
+    (tail, head) = @ends(lens)
+    spread = 1 + (head - tail).length() * 5
+    light(@color * (lens.inside(shapes.taper(on_screen, tail, head, 0, @radius)) / spread))
+  }
 }
 
 // ## Planets
@@ -99,20 +86,22 @@ pub fn Planet.between(before: Delegation, after: Delegation, share: F32) -> Plan
 
 const planet_place = vec2(1.8, 14.4)
 
-pub fn Planet.quad(self, sky: Sky) -> Quad {
-  Quad.square(planet_place.rotate(sky.turn), @radius * 1.4)
-}
+pub Planet is Sprite {
+  fn quad(self, lens: Lens) -> Quad {
+    Quad.square(planet_place.rotate(lens.sky_turn), @radius * 1.4)
+  }
 
-pub fn Planet.color_at(self, on_screen: Vec2, sky: Sky, lens: Lens) -> Rgba {
-  at = (sky.from_screen(on_screen) - planet_place) / @radius
-  bulge = saturate(1 - at.length_squared()).sqrt()
-  on_globe = at / (bulge + 0.8) * vec2(3.5, 3.5 * @banding) + 20
-  ground = @low.mix(@high, smoothstep(0.42, 0.6, clouds(on_globe)))
-  weather = smoothstep(0.5, 0.75, clouds(on_globe * vec2(1.2, 2.2) + 9)) * @cloud
-  daylight = smoothstep(-0.15, 0.9, Vec3.of(at, bulge).dot(shading.vec3(-0.75, 0.45, 0.48)))
-  surface = ground.mix(colors.ivory, weather) * (daylight * 0.7 + 0.012)
+  fn color_at(self, on_screen: Vec2, lens: Lens) -> Rgba? {
+    at = (lens.to_sky(on_screen) - planet_place) / @radius
+    bulge = saturate(1 - at.length_squared()).sqrt()
+    on_globe = at / (bulge + 0.8) * vec2(3.5, 3.5 * @banding) + 20
+    ground = @low.mix(@high, smoothstep(0.42, 0.6, clouds(on_globe)))
+    weather = smoothstep(0.5, 0.75, clouds(on_globe * vec2(1.2, 2.2) + 9)) * @cloud
+    daylight = smoothstep(-0.15, 0.9, Vec3.of(at, bulge).dot(shading.vec3(-0.75, 0.45, 0.48)))
+    surface = ground.mix(colors.ivory, weather) * (daylight * 0.7 + 0.012)
 
-  altitude = at.length() - 1
-  haze = exp(altitude.abs() * -16) * smoothstep(0.4, 0.2, altitude) * (daylight + 0.04)
-  surface.opaque() * lens.inside(altitude * @radius) + light(@air * haze)
+    altitude = at.length() - 1
+    haze = exp(altitude.abs() * -16) * smoothstep(0.4, 0.2, altitude) * (daylight + 0.04)
+    surface.opaque() * lens.inside(altitude * @radius) + light(@air * haze)
+  }
 }
