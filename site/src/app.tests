@@ -13,8 +13,9 @@ fn open_with_gpu() -> BrowserTab {
   tab = open_blank_tab()
   tab.add_gpu()
   tab.resize(480, 480)
+  tab.set_frame_rate(10)
   tab.visit("/")
-  wait(50ms)
+  wait(200ms)
   tab
 }
 
@@ -57,9 +58,9 @@ test "the wheel has a floor, water in its rim tank, and jets that curve across i
 // Lets time pass quickly, by drawing only the last few frames.
 fn skip_ahead(tab: BrowserTab, time: Duration) {
   tab.set_gpu_drawing(false)
-  wait(time - 50ms)
+  wait(time - 200ms)
   tab.set_gpu_drawing(true)
-  wait(50ms)
+  wait(200ms)
 }
 
 // Whether the shade is found at this height, above any tile in the range.
@@ -99,4 +100,19 @@ test "the hub is half full, and jets go from brass nozzles to basins, where they
   expect shade_above(tab, 31.0, 0.1) != :gold
   expect shade_above(tab, 22.0, -0.3) == :blue
   expect shade_above(tab, 24.5, -0.3) != :blue
+}
+
+test "guests stand on their rugs by a lit lantern, and then make way for the next delegation" {
+  set_time_limit(3m)
+  tab = open_with_gpu()
+  expect shade_above(tab, 15.0, 1.95) == :violet
+  expect shade_above(tab, 16.0, 0.02) == :violet
+  expect shade_above(tab, 107.0, 7.0) == :white
+  expect shade_above(tab, 47.0, 6.3) != :white
+
+  skip_ahead(tab, 18s)
+  expect shade_above(tab, 15.0, 1.95) != :violet
+  expect shade_above(tab, 15.0, 0.85) == :gold
+  expect shade_above(tab, 107.0, 7.0) != :white
+  expect shade_above(tab, 47.0, 6.3) == :white
 }

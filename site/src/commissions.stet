@@ -21,10 +21,10 @@ fn open_house() -> Commission {
     brief: "The house fountain suits everyone. Watch it change with the spin, or pull it apart.",
     visits: [
       party(:trappist, rugs, (107, 7.0)),
-      party(:kepler, rugs, (27, 6.3)),
-      party(:earth, rugs, (0, 5.4)),
-      party(:luna, rugs, (105, 4.4)),
-      party(:mars, rugs, (15, 6.1)),
+      party(:kepler, rugs, (47, 6.3)),
+      party(:earth, rugs, (80, 5.4)),
+      party(:luna, rugs, (5, 4.4)),
+      party(:mars, rugs, (35, 6.1)),
     ],
     nozzles: 12,
     basins: 6,

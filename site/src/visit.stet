@@ -22,8 +22,10 @@ pub type Landing = hub | floor(Tile) | guest(Tile)
 
 pub fn Lantern.center(self) -> Point { wheel.point_at(wheel.bearing_of_tile(@tile), @height) }
 
-// Where the first of the guests stands.
-pub fn Visit.host_bearing(self) -> F64 { wheel.bearing_of_tile(@rugs.first() else 0) }
+// Where the guest stands who has the best view of the lantern.
+pub fn Visit.host_bearing(self) -> F64 {
+  wheel.bearing_of_tile(@rugs.min_by(rug => wheel.steps_between(rug, @lantern.tile)) else 0)
+}
 
 // What a drop at this point has hit, or none if it's still in the air.
 pub fn Visit.landing_at(self, point: Point) -> Landing? {

@@ -2,21 +2,30 @@
 import ./camera { Camera, Viewpoint }
 import ./commission { Commission }
 import ./design { Design }
+import ./mood { Mood }
 import ./station { Station }
+import ./tour { Tour }
 
-pub type World { pub readonly station: Station, pub camera: Camera = Camera.new() }
+pub type World {
+  pub readonly station: Station,
+  pub readonly mood: Mood,
+  pub tour: Tour = Tour {},
+  pub camera: Camera = Camera.new(),
+}
 
 // The fountain has been running for a while when the player walks in.
-const warm_up_ticks = 330
+const warm_up_ticks = 450
 
 pub fn World.new(commission: Commission, design: Design) -> World {
   var station = Station.new(commission, design)
   for _ in 0..warm_up_ticks { station.step() }
-  World { station }
+  World { station, mood: Mood.new(station.visit) }
 }
 
 pub fn World.step(edit self) {
   @station.step()
+  @tour.step(edit @station)
+  @mood.step(@station)
   @camera.step(@station.pose().spin, @station.visit.host_bearing())
 }
 

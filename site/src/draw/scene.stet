@@ -4,10 +4,13 @@ import gpu
 import graphics as g
 import shading as s { Rgb, Vec2 }
 import ../world { World }
+import ./colors
 import ./fittings
+import ./guests
 import ./hub { Machinery }
 import ./hull { Hull }
 import ./jets
+import ./lanterns
 import ./lens { Lens, Sprite }
 import ./sky { Planet }
 import ./spills
@@ -19,7 +22,9 @@ pub fn draw(world: World, canvas: HTMLCanvasElement) {
     pass.camera = lens.view
     draw_sky(edit pass, world, lens)
     draw_wheel(edit pass, world, lens)
+    draw_all(edit pass, guests.of(world, lens), lens)
     draw_water(edit pass, world, lens)
+    draw_all(edit pass, lanterns.of(world), lens)
   })
 
   glow = glow_of(edit frame, scene)
@@ -32,14 +37,20 @@ pub fn draw(world: World, canvas: HTMLCanvasElement) {
 const stars = sky.stars()
 
 fn draw_sky(edit pass: g.RenderPass, world: World, lens: Lens) {
-  guests = world.station.visit.guests
+  mood = world.mood
   pass.fill(pixel => sky.nebula_at(pixel.position_2d(), lens))
   draw_all(edit pass, stars, lens)
-  draw_all(edit pass, [Planet.between(guests, guests, 1)], lens)
+  draw_all(
+    edit pass,
+    [Planet.between(mood.leaving.guests, mood.arriving.guests, mood.changeover)],
+    lens,
+  )
 }
 
 fn draw_wheel(edit pass: g.RenderPass, world: World, lens: Lens) {
-  draw_all(edit pass, [Hull.of(world.station, s.rgb(0.7, 0.3, 1.0))], lens)
+  mood = world.mood
+  tint = colors.of(mood.leaving.guests).mix(colors.of(mood.arriving.guests), mood.changeover)
+  draw_all(edit pass, [Hull.of(world.station, tint)], lens)
   draw_all(edit pass, [Machinery.of(world.station)], lens)
 }
 

@@ -84,7 +84,7 @@ pub fn Planet.between(before: Delegation, after: Delegation, share: F32) -> Plan
   }
 }
 
-const planet_place = vec2(1.8, 14.4)
+const planet_place = vec2(-8.85, 11.5)
 
 pub Planet is Sprite {
   fn quad(self, lens: Lens) -> Quad {
@@ -97,7 +97,7 @@ pub Planet is Sprite {
     on_globe = at / (bulge + 0.8) * vec2(3.5, 3.5 * @banding) + 20
     ground = @low.mix(@high, smoothstep(0.42, 0.6, clouds(on_globe)))
     weather = smoothstep(0.5, 0.75, clouds(on_globe * vec2(1.2, 2.2) + 9)) * @cloud
-    daylight = smoothstep(-0.15, 0.9, Vec3.of(at, bulge).dot(shading.vec3(-0.75, 0.45, 0.48)))
+    daylight = smoothstep(-0.15, 0.9, Vec3.of(at, bulge).dot(shading.vec3(-0.25, -0.8, 0.55)))
     surface = ground.mix(colors.ivory, weather) * (daylight * 0.7 + 0.012)
 
     altitude = at.length() - 1
