@@ -13,6 +13,45 @@ fn after_every_visit(commission: Commission, design: Design) -> Station {
   station
 }
 
-test "the house fountain passes as it stands" {
-  expect after_every_visit(all[0], all[0].sketch).has_passed()
+fn jet(tile: Tile, lean: design.Lean, speed: design.Speed) -> Nozzle {
+  Nozzle { tile, lean, speed }
+}
+
+const solutions: List<Design> = [
+  all[0].sketch,
+  Design { nozzles: [jet(115, 0, 95)], basins: [6] },
+  Design { nozzles: [jet(110, -14, 92)], basins: [0, 14] },
+  Design { nozzles: [jet(5, -48, 68)], basins: [116] },
+  Design { nozzles: [jet(100, 15, 80), jet(40, -30, 110)], basins: [3, 44, 91], hub_percent: 100 },
+  Design { nozzles: [jet(7, -37, 138)] },
+  Design {
+    nozzles: [jet(100, 35, 90), jet(30, -44, 52), jet(72, -52, 113)],
+    basins: [0, 23, 60, 109],
+  },
+]
+
+test "every commission can be passed with what it allows" {
+  set_time_limit(2m)
+  index = each(0..all.size)
+  expect all[index].allows(solutions[index])
+  expect after_every_visit(all[index], solutions[index]).has_passed()
+}
+
+test "after the house fountain, no sketch passes as it stands" {
+  set_time_limit(2m)
+  index = each(1..all.size)
+  expect all[index].allows(all[index].sketch)
+  expect not after_every_visit(all[index], all[index].sketch).has_passed()
+}
+
+test "tired thrusters can't earn a seal without the pump" {
+  unpumped = Design { ..solutions[4], hub_percent: 50 }
+  station = after_every_visit(all[4], unpumped)
+  expect station.trial.sealed.is_empty() and station.report().verdict() == :too_light
+}
+
+// A seal is a delegation's, so one that came twice would only be tried once.
+test "no delegation comes twice to a commission" {
+  visits = all[each(0..all.size)].visits
+  expect Set.of(visits.map(visit => visit.guests)).size == visits.size
 }
