@@ -2,16 +2,16 @@
 import browser
 import gpu
 import graphics
-import ./camera { Viewpoint }
-import ./commissions
+import widgets/tooltips
 import ./draw/scene
-import ./world { World }
+import ./game
+import ./ui/gauges
+import ./ui/reception { Reception }
 
 const tick_ms = 1000.0 / 60.0
 
 var screen: HTMLCanvasElement? = none
 var has_gpu: Bool? = none
-var world = World.new(commissions.all[0], commissions.all[0].sketch)
 
 // A browser may take its GPU away, as after a long sleep, and then have none for a while. The GPU
 // holds no state, so the world carries on.
@@ -36,34 +36,36 @@ task play {
     unspent = min(unspent + now - last_frame, 6.25 * tick_ms)
     last_frame = now
     while unspent >= tick_ms {
-      @world.step()
+      game.tick()
       unspent -= tick_ms
     }
 
     if @has_gpu == true and @screen is some(canvas) {
       graphics.resize_to_display(canvas)
-      scene.draw(@world, canvas)
+      scene.draw(game.world, canvas)
     }
   }
 }
 
 view Page() {
-  <main>
-    <canvas
-      role="img"
-      aria-label="Fountains inside a spinning wheel"
-      on.mount={@screen = element}
-    ></canvas>
-    <div class="segmented viewpoints" role="group" aria-label="Viewpoint">
-      for viewpoint in Viewpoint.all {
-        <button
-          aria-pressed={@world.camera.viewpoint == viewpoint}
-          on.click={@world.camera.look_from(viewpoint)}
-        >
-          {viewpoint.title}
-        </button>
-      }
+  <main class="embassy dark">
+    <div class="stage">
+      <canvas
+        role="img"
+        aria-label="Fountains inside a spinning wheel"
+        on.mount={@screen = element}
+      ></canvas>
+      if @has_gpu == false { <p class="alert">"This page needs WebGPU."</p> }
     </div>
-    if @has_gpu == false { <p>"This page needs WebGPU."</p> }
+    <Reception/>
+    <aside class="panel workshop" aria-label="Workshop">
+      <gauges.Viewpoints/>
+      <section>
+        <gauges.SpinGauge/>
+        <gauges.WaterGauge/>
+        <div class="toolbar"><gauges.PaceButtons/></div>
+      </section>
+    </aside>
+    <tooltips.Tooltips/>
   </main>
 }

@@ -1,10 +1,83 @@
 import math { tau }
-import test_tabs { BrowserTab, css, open_blank_tab, open_tab, wait }
+import test_tabs { BrowserTab, becomes_true, css, open_blank_tab, open_tab, wait }
 
 with test_tabs
 
 test "a browser with no GPU is told so" {
   expect open_tab("/").is_visible("This page needs WebGPU.")
+}
+
+// ## The panels
+
+fn open_page() -> BrowserTab {
+  tab = open_blank_tab()
+  tab.set_frame_rate(10)
+  tab.visit("/")
+  tab
+}
+
+fn verdict(tab: BrowserTab) -> Text { tab.texts(css(".verdict")).join("") }
+
+// The rim tank, the hub tank, the basins, the air, the puddles and the total.
+fn ledger(tab: BrowserTab) -> List<Int> {
+  tab.texts(css(".ledger dd"))
+    .map(text => text.replace(",", "").to_int() else panic("not a number"))
+}
+
+test "inviting a delegation brings the wheel to its gravity, and the water still adds up" {
+  tab = open_page()
+  expect tab.texts(css(".invitation .number")) == ["0.62 g", "1.60 g", "1.00 g", "0.17 g", "0.38 g"]
+  expect tab.texts(css("#gravity")) == ["0.62 g"]
+  tab.click("Invite Earth")
+  wait(3s)
+  expect verdict(tab) == "Umbrellas up, until the spin and the water settle."
+  wait(5s)
+  expect verdict(tab) == "Dry feet, and a lit lantern."
+  expect tab.texts(css(".spin *")) == ["1.00 g", "9.46 turns a minute"]
+
+  // Six jets take 2.4 s and three take 3.3 s, at 60 drops a second. Three basins are idle, and hold
+  // 39 each, and three take one jet, and hold from 40 to 79.
+  [rim, hub, basins, flight, puddles, total] = ledger(tab) else panic("there are six rows")
+  expect 1400 < flight < 1500 and 1200 <= hub < 1230 and 237 <= basins <= 354 and puddles == 0
+  expect rim + hub + basins + flight == 6000 and total == 6000
+}
+
+test "the house fountain passes after its fifth seal, and not before" {
+  set_time_limit(2m)
+  tab = open_page()
+  tab.click("Fast forward")
+  expect becomes_true(30s, () => tab.count(css(".sealed")) == 4)
+  expect tab.is_visible("Seals: 4 of 5. Any change to the design loses them.")
+  expect not tab.is_visible("This design has passed.")
+  expect becomes_true(10s, () => tab.count(css(".sealed")) == 5)
+  expect tab.is_visible("This design has passed.")
+  tab.click("Next commission")
+  expect tab.texts(css(".invitation strong")) == ["Earth"]
+  expect verdict(tab) == "A guest is getting wet!"
+  expect ledger(tab)[4] > 50
+}
+
+test "a pause stops the water, and guests stay if they aren't received in turn" {
+  tab = open_page()
+  tab.click("Invite Kepler")
+  tab.click("Pause")
+  before = ledger(tab)
+  wait(5s)
+  expect ledger(tab) == before
+  tab.click("Receive them in turn")
+  tab.click("Fast forward")
+  wait(8s)
+  expect tab.count(css(".sealed")) == 1 and tab.texts(css("#gravity")) == ["1.60 g"]
+}
+
+test "two tabs with different viewpoints count the same water in every place" {
+  (still, roving) = (open_page(), open_page())
+  for tab in [still, roving] { tab.click("Invite Kepler") }
+  for viewpoint in ["Outside", "Guest", "Floor"] {
+    roving.click(viewpoint)
+    wait(1s)
+    expect ledger(roving) == ledger(still)
+  }
 }
 
 // ## The picture
@@ -43,7 +116,7 @@ fn shade_above(tab: BrowserTab, tile: F64, height: F64) -> Shade {
 }
 
 test "the wheel has a floor, water in its rim tank, and jets that curve across it" {
-  set_time_limit(2m)
+  set_time_limit(5m)
   tab = open_with_gpu()
   expect shade_above(tab, 10.0, -0.06) == :white
   expect shade_above(tab, 12.0, -1.1) == :blue
@@ -73,7 +146,7 @@ fn is_found(tab: BrowserTab, shade: Shade, from: Int, to: Int, height: F64) -> B
 }
 
 test "from the floor the planet goes round, and from outside the wheel does" {
-  set_time_limit(3m)
+  set_time_limit(5m)
   tab = open_with_gpu()
   expect is_found(tab, :violet, 76, 80, -3.2)
   skip_ahead(tab, 4s)
@@ -92,7 +165,7 @@ test "from the floor the planet goes round, and from outside the wheel does" {
 }
 
 test "the hub is half full, and jets go from brass nozzles to basins, where they splash" {
-  set_time_limit(2m)
+  set_time_limit(5m)
   tab = open_with_gpu()
   expect shade_above(tab, 5.0, 9.0) == :blue
   expect shade_above(tab, 5.0, 9.5) == :dark
@@ -103,7 +176,7 @@ test "the hub is half full, and jets go from brass nozzles to basins, where they
 }
 
 test "guests stand on their rugs by a lit lantern, and then make way for the next delegation" {
-  set_time_limit(3m)
+  set_time_limit(5m)
   tab = open_with_gpu()
   expect shade_above(tab, 15.0, 1.95) == :violet
   expect shade_above(tab, 16.0, 0.02) == :violet

@@ -5,6 +5,7 @@ import ./design { Design }
 import ./mood { Mood }
 import ./station { Station }
 import ./tour { Tour }
+import ./visit { Visit }
 
 pub type World {
   pub readonly station: Station,
@@ -26,7 +27,19 @@ pub fn World.step(edit self) {
   @station.step()
   @tour.step(edit @station)
   @mood.step(@station)
-  @camera.step(@station.pose().spin, @station.visit.host_bearing())
+}
+
+// The camera moves once for each 60th of a second, however many `ticks` the station took in it.
+pub fn World.move_camera(edit self, ticks: Int) {
+  @camera.step(@station.pose().spin * F64(ticks), @station.visit.host_bearing())
+}
+
+pub fn World.invite(edit self, visit: Visit) { @station.receive(visit) }
+
+// Takes up another commission, and goes on watching in the same way.
+pub fn World.start_over(edit self, commission: Commission, design: Design) {
+  World { station, mood, .. } = World.new(commission, design)
+  (@station, @mood) = (station, mood)
 }
 
 // ## The viewpoint changes nothing
@@ -41,6 +54,7 @@ pub proof fn viewpoints_change_nothing(world: World, mine: Camera, yours: Camera
 
 fn step_through(world: World, camera: Camera) -> Station? {
   var watched = World { ..world, camera }
+  watched.move_camera(1)
   watched.step()
   watched.station
 }

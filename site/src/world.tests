@@ -8,6 +8,7 @@ test "every drop lands in the same place, whichever viewpoints are used" {
     for _ in 0..100 {
       still.step()
       roving.step()
+      roving.move_camera(1)
     }
 
     expect roving.station.splashes.size > 100

@@ -1,0 +1,96 @@
+// The left panel: the commission, who is coming, and how their visit is going.
+import icons { Icon }
+import ../commissions
+import ../game
+import ../trial { Verdict }
+import ../visit { Visit }
+
+table advice(verdict: Verdict) -> Str {
+  :settling     => "Umbrellas up, until the spin and the water settle."
+  :too_light    => "The guests feel too light. Pump more water to the hub."
+  :too_heavy    => "The guests feel too heavy. Let some water out of the hub."
+  :wet          => "A guest is getting wet!"
+  :tank_empty   => "The rim tank is empty. Too much water is in the air."
+  :lantern_dark => "Everyone is dry, but no water reaches their lantern."
+  :going_well   => "Dry feet, and a lit lantern."
+}
+
+pub view Reception() {
+  <aside class="panel reception" aria-label="Reception">
+    <h1><small>"Fountain in a"</small>" Spinning Embassy"</h1>
+    <CommissionPicker/>
+    <section>
+      <h2>"Delegations"</h2>
+      <ul class="delegations">
+        for visit in game.world.station.commission.visits key visit.guests {
+          <li><Invitation visit={visit}/></li>
+        }
+      </ul>
+      <Status/>
+      <label>
+        <input
+          type="checkbox"
+          role="switch"
+          checked={game.world.tour.is_on}
+          on.change={game.set_touring(checked)}
+        />
+        "Receive them in turn"
+      </label>
+    </section>
+  </aside>
+}
+
+view CommissionPicker() {
+  <section>
+    <select aria-label="Commission" value={game.chosen} on.change={game.open(value)}>
+      for index, commission in commissions.all key index {
+        <option value={index}>"{index + 1}. {commission.title}"</option>
+      }
+    </select>
+    <p class="brief">{game.world.station.commission.brief}</p>
+  </section>
+}
+
+view Invitation(visit: Visit) {
+  live is_here = game.world.station.visit.guests == visit.guests
+  live is_sealed = game.world.station.trial.sealed.has(visit.guests)
+  live percent = if @is_here {
+    game.world.station.trial.progress * 100 / trial.run_ticks
+  } else {
+    0
+  }
+
+  <button
+    class="plain invitation from-{visit.guests.name}"
+    aria-label="Invite {visit.guests.title}"
+    aria-pressed={@is_here}
+    on.click={game.invite(visit)}
+  >
+    <span class="run" style.width="{@percent}%"></span>
+    <span class="seal" class.sealed={@is_sealed}>
+      if @is_sealed { <Icon name={icons.check}/> }
+    </span>
+    <strong>{visit.guests.title}</strong>
+    <span class="number">"{(F64(visit.guests.gravity) / 100.0).to_fixed(2)} g"</span>
+  </button>
+}
+
+view Status() {
+  live verdict = game.world.station.report().verdict()
+  live seals = game.world.station.trial.sealed.size
+  live has_passed = game.world.station.has_passed()
+
+  <p class="verdict is-{@verdict.name}" role="status">{advice(@verdict)}</p>
+  <div class="outcome" class.passed={@has_passed}>
+    if @has_passed {
+      <strong>"This design has passed."</strong>
+      if game.chosen + 1 < commissions.all.size {
+        <button class="primary" on.click={game.open(game.chosen + 1)}>"Next commission"</button>
+      }
+    } else {
+      <span>
+        "Seals: {@seals} of {game.world.station.commission.visits.size}. Any change to the design loses them."
+      </span>
+    }
+  </div>
+}
