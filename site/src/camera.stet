@@ -2,6 +2,7 @@
 import math { tau }
 import shading { Camera2d }
 import vectors { vec2 }
+import extra/gestures
 import ./wheel { Point }
 
 pub table Viewpoint | title: Str | hint: Str {
@@ -13,6 +14,7 @@ pub table Viewpoint | title: Str | hint: Str {
 // The whole wheel fits in a square that is this many meters across.
 const whole_wheel = 24.0
 const guest_zoom = 2.3
+const max_zoom = 5.0
 
 // Each tick, the camera goes this share of the way to where it should be.
 const easing = 0.06
@@ -68,4 +70,35 @@ pub fn Camera.meters_per_pixel(self, canvas: Point) -> F64 {
 pub fn Camera.view(self, canvas: Point) -> Camera2d {
   size = canvas * @meters_per_pixel(canvas)
   Camera2d { top_left: (@framing.center - size / 2.0).to_f32(), size: size.to_f32() }
+}
+
+// The place on the wheel that is under a pixel of the canvas.
+pub fn Camera.point_under(self, pixel: Point, canvas: Point) -> Point {
+  on_screen = @framing.center + (pixel - canvas / 2.0) * @meters_per_pixel(canvas)
+  wheel.turned(on_screen, -@framing.turn)
+}
+
+// Starts turning with the wheel at once, so that whatever is under the pointer stays there.
+pub fn Camera.hold_on(edit self) {
+  if @viewpoint == :outside { @viewpoint = :floor }
+  (@detachment, @goal) = (0.0, @framing)
+}
+
+// Pans and zooms. The farther out it is, the less it can stray, so the wheel can't be lost.
+pub fn Camera.follow(edit self, motion: gestures.Motion, canvas: Point) {
+  scale = 1.0 / @meters_per_pixel(canvas)
+  (axle, whole) = (canvas / 2.0 - @framing.center * scale, scale / @framing.zoom)
+  var placement = gestures.Placement { x: axle.x, y: axle.y, scale }
+  placement.follow(motion, min_scale: whole, max_scale: whole * max_zoom)
+
+  zoom = placement.scale / whole
+  center = (canvas / 2.0 - vec2(placement.x, placement.y)) / placement.scale
+  farthest = whole_wheel * 0.6 * (1.0 - 1.0 / zoom)
+  @framing = Framing {
+    ..@framing,
+    center: center.normalize_or_zero() * min(center.length(), farthest),
+    zoom,
+  }
+
+  @goal = Framing { ..@framing, turn: @goal.turn }
 }

@@ -22,3 +22,28 @@ test "the guest's view has that guest upright, and near the middle" {
   head = wheel.turned(wheel.point_at(2.0, 2.0), camera.framing.turn)
   expect (head - camera.framing.center - vec2(0.0, 1.3)).length() < 0.01
 }
+
+const canvas = vec2(800.0, 600.0)
+
+test "zooming keeps the same place under the pointer, and zooming out brings the wheel back" {
+  var camera = Camera.new()
+  expect (camera.point_under(vec2(400.0, 550.0), canvas) - vec2(0.0, 10.0)).length() < 1e-9
+  camera.follow(gestures.Motion { x: 400.0, y: 550.0, scale: 3.0 }, canvas)
+  camera.run(100)
+  expect camera.framing.zoom.is_near(3.0, 1e-9)
+  expect (camera.point_under(vec2(400.0, 550.0), canvas) - vec2(0.0, 10.0)).length() < 1e-9
+
+  camera.follow(gestures.Motion { x: 0.0, y: 0.0, dx: 9000.0, scale: 0.01 }, canvas)
+  expect camera.framing.zoom == 1.0 and camera.framing.center.length() == 0.0
+}
+
+test "taking hold from outside keeps the wheel still under the pointer" {
+  var camera = Camera.new()
+  camera.look_from(:outside)
+  camera.run(200)
+  held = camera.point_under(vec2(100.0, 200.0), canvas)
+  camera.hold_on()
+  camera.run(100)
+  expect camera.viewpoint == :floor
+  expect (camera.point_under(vec2(100.0, 200.0), canvas) - held).length() < 1e-9
+}

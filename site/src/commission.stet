@@ -1,7 +1,8 @@
 // A job for the player: who is coming, and what there is to work with.
-import ./design { Design, Kind }
+import ./design { Design, Kind, Piece }
 import ./spin { Momentum }
 import ./visit { Visit }
+import ./wheel
 
 // The percentage of the right spin that the thrusters can give.
 pub type Thrust = Int where 90 <= it <= 100
@@ -27,6 +28,24 @@ pub fn Commission.spare(self, kind: Kind, design: Design) -> Int {
 
 pub fn Commission.allows(self, design: Design) -> Bool {
   @spare(:nozzle, design) >= 0 and @spare(:basin, design) >= 0
+}
+
+// Adds a piece as near to the bottom of the wheel as it can, clear of the rugs and the other
+// pieces. Returns none if the commission has no more of that kind.
+pub fn Commission.add(self, kind: Kind, edit design: Design) -> Piece? {
+  if @spare(kind, design) <= 0 { return none }
+  taken = @visits.flat_map(visit => visit.rugs) + design.tiles_of(:nozzle) + design.basins
+  clearance = if kind == :basin { 5 } else { 4 }
+  tiles = List.filled_by(wheel.tile_count, tile => wheel.wrap(tile)).sorted_by(tile => (
+    taken.any(other => wheel.steps_between(other, tile) < clearance),
+    wheel.steps_between(0, tile),
+  ))
+
+  for tile in tiles {
+    if design.add(kind, tile) is some(piece) { return piece }
+  }
+
+  none
 }
 
 pub fn Commission.momentum_for(self, visit: Visit) -> Momentum {

@@ -1,3 +1,4 @@
+import ./design { Kind }
 import ./station { Station }
 
 // Receives each delegation in turn, for as long as any of them could need.
@@ -54,4 +55,15 @@ test "tired thrusters can't earn a seal without the pump" {
 test "no delegation comes twice to a commission" {
   visits = all[each(0..all.size)].visits
   expect Set.of(visits.map(visit => visit.guests)).size == visits.size
+}
+
+test "pieces can be added until the commission has no more, and start clear of the rugs" {
+  commission = all[each(1..all.size)]
+  var design = Design {}
+  for kind in [Kind.basin, :nozzle] {
+    while commission.add(kind, edit design) is not none {}
+  }
+
+  expect design.nozzles.size == commission.nozzles and design.basins.size == commission.basins
+  expect commission.visits.all(visit => visit.rugs.all(rug => design.basin_over(rug) is none))
 }
