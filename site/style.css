@@ -106,6 +106,15 @@ html, body { background: var(--night); }
 .outcome { display: grid; gap: 0.5rem; font-size: 0.8rem; }
 .outcome.passed { color: var(--brass); font-size: 1rem; }
 
+/* ## Workshop */
+
+.can-grab { cursor: grab; }
+.add { flex: 1; padding-inline: 0.5rem; }
+.spare { min-width: 1.3rem; border-radius: 1rem; color: var(--night); background: var(--brass); font-weight: 700; }
+.slider { grid-template-columns: auto 1fr; gap: 0.1rem; margin: 0; font-size: 0.8rem; }
+.slider .reading { color: var(--faint); font-weight: 400; text-align: right; }
+.slider input { grid-column: 1 / -1; width: 100%; }
+
 /* ## Gauges */
 
 .spin { display: flex; align-items: baseline; justify-content: space-between; color: var(--faint); font-variant-numeric: tabular-nums; }

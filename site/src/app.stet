@@ -7,10 +7,11 @@ import ./draw/scene
 import ./game
 import ./ui/gauges
 import ./ui/reception { Reception }
+import ./ui/stage
+import ./ui/workshop
 
 const tick_ms = 1000.0 / 60.0
 
-var screen: HTMLCanvasElement? = none
 var has_gpu: Bool? = none
 
 // A browser may take its GPU away, as after a long sleep, and then have none for a while. The GPU
@@ -40,7 +41,7 @@ task play {
       unspent -= tick_ms
     }
 
-    if @has_gpu == true and @screen is some(canvas) {
+    if @has_gpu == true and stage.screen is some(canvas) {
       graphics.resize_to_display(canvas)
       scene.draw(game.world, canvas)
     }
@@ -49,21 +50,18 @@ task play {
 
 view Page() {
   <main class="embassy dark">
-    <div class="stage">
-      <canvas
-        role="img"
-        aria-label="Fountains inside a spinning wheel"
-        on.mount={@screen = element}
-      ></canvas>
+    <stage.Stage>
       if @has_gpu == false { <p class="alert">"This page needs WebGPU."</p> }
-    </div>
+    </stage.Stage>
     <Reception/>
     <aside class="panel workshop" aria-label="Workshop">
       <gauges.Viewpoints/>
+      <workshop.Workbench/>
       <section>
         <gauges.SpinGauge/>
+        <workshop.HubPump/>
         <gauges.WaterGauge/>
-        <div class="toolbar"><gauges.PaceButtons/></div>
+        <div class="toolbar"><workshop.HistoryButtons/><gauges.PaceButtons/></div>
       </section>
     </aside>
     <tooltips.Tooltips/>

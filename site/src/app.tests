@@ -80,6 +80,92 @@ test "two tabs with different viewpoints count the same water in every place" {
   }
 }
 
+// ## Editing
+
+fn point_above(tab: BrowserTab, tile: F64, height: F64) {
+  (x, y) = pixel_above(tab, tile, height)
+  tab.point_at(css("canvas"), x, y)
+}
+
+// Each place is a tile and a height.
+fn drag(tab: BrowserTab, from: (F64, F64), to: (F64, F64)) {
+  point_above(tab, from.0, from.1)
+  tab.pointer_down()
+  point_above(tab, to.0 - 2.0, to.1)
+  point_above(tab, to.0, to.1)
+  tab.pointer_up()
+}
+
+fn readings(tab: BrowserTab) -> List<Text> { tab.texts(css(".reading")) }
+
+test "dragging the basin under the jet passes the first puzzle, and undoing that loses the seal" {
+  set_time_limit(2m)
+  tab = open_page()
+  tab.type("Commission", "2. Wide of the mark")
+  drag(tab, (117.0, -0.2), (8.0, -0.2))
+  expect readings(tab) == ["18°", "50% full"]
+  expect becomes_true(15s, () => tab.is_visible("This design has passed."))
+  expect ledger(tab)[4] == 0
+
+  tab.click("Undo")
+  expect readings(tab) == ["345°", "50% full"] and tab.is_disabled("Undo")
+  expect tab.is_visible("Seals: 0 of 1. Any change to the design loses them.")
+  tab.click("Redo")
+  expect readings(tab) == ["18°", "50% full"] and tab.count(css(".sealed")) == 0
+}
+
+test "a nozzle is moved by its foot and aimed by its handle, and a tap elsewhere puts it down" {
+  set_time_limit(2m)
+  tab = open_page()
+  tab.type("Commission", "3. Two homes")
+  expect readings(tab) == ["330°", "straight up", "6.0 m/s", "50% full"]
+  drag(tab, (110.0, 0.4), (0.0, 0.4))
+  drag(tab, (0.0, 2.65), (0.0, 3.65))
+  expect readings(tab) == ["0°", "straight up", "10.0 m/s", "50% full"]
+
+  // This is 2.07 m spinward of the joint, and 1.72 m above it.
+  drag(tab, (0.0, 3.65), (5.0, 2.0))
+  expect readings(tab) == ["0°", "50° with the spin", "8.4 m/s", "50% full"]
+  point_above(tab, 60.0, 5.0)
+  tab.pointer_down()
+  tab.pointer_up()
+  expect readings(tab) == ["50% full"]
+}
+
+test "pieces are added up to the commission's limit, set by sliders, and removed" {
+  tab = open_page()
+  tab.type("Commission", "4. Turning back")
+  expect tab.texts(css(".spare")) == ["1", "1"]
+  tab.click("Add a nozzle")
+  expect tab.is_disabled("Add a nozzle") and tab.texts(css(".spare")) == ["0", "1"]
+  tab.type("Place", "-5")
+  tab.type("Lean", "48")
+  tab.type("Speed", "68")
+  expect readings(tab) == ["15°", "48° against the spin", "6.8 m/s", "50% full"]
+  tab.click("Add a basin")
+  tab.click("Remove")
+  expect tab.texts(css(".spare")) == ["0", "1"]
+  tab.click("Start again")
+  expect tab.texts(css(".spare")) == ["1", "1"]
+}
+
+test "pumping water to the hub makes everyone heavier" {
+  tab = open_page()
+  tab.type("Commission", "2. Wide of the mark")
+  tab.type("Pump to the hub", "100")
+  wait(8s)
+  expect ledger(tab)[1] == 2400
+  expect tab.texts(css(".spin *")) == ["1.09 g", "9.87 turns a minute"]
+  expect verdict(tab) == "The guests feel too heavy. Let some water out of the hub."
+}
+
+test "random clicking never breaks the page" {
+  set_time_limit(2m)
+  tab = open_page()
+  tab.run_random_steps(80)
+  expect ledger(tab)[5] == 6000
+}
+
 // ## The picture
 
 fn open_with_gpu() -> BrowserTab {

@@ -20,7 +20,10 @@ pub type Percent = Int where 0 <= it <= 100
 pub data Nozzle { tile: Tile, lean: Lean = 0, speed: Speed = 60 }
 pub Nozzle is Json
 
-pub type Kind = nozzle | basin
+pub table Kind | title: Str {
+  nozzle | "Nozzle"
+  basin | "Basin"
+}
 
 // One of a design's nozzles or basins, by its place in that list.
 pub data Piece { kind: Kind, index: Size }

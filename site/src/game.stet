@@ -1,7 +1,10 @@
 // The page's state: which commission is open, and the world that is running it.
+import extra/gestures
 import ./camera { Viewpoint }
 import ./commissions
+import ./design { Design }
 import ./visit { Visit }
+import ./wheel { Point }
 import ./world { World }
 
 pub table Pace | ticks: Int {
@@ -30,8 +33,14 @@ pub fn toggle_pace(pace: Pace) {
   @pace = if @pace == pace { :usual } else { pace }
 }
 
+pub fn redesign(design: Design) { @world.redesign(design) }
+
 pub fn invite(visit: Visit) { @world.invite(visit) }
 
 pub fn set_touring(is_on: Bool) { @world.tour.is_on = is_on }
 
 pub fn look_from(viewpoint: Viewpoint) { @world.camera.look_from(viewpoint) }
+
+pub fn hold_camera() { @world.camera.hold_on() }
+
+pub fn move_camera(motion: gestures.Motion, canvas: Point) { @world.camera.follow(motion, canvas) }

@@ -34,6 +34,8 @@ pub fn World.move_camera(edit self, ticks: Int) {
   @camera.step(@station.pose().spin * F64(ticks), @station.visit.host_bearing())
 }
 
+pub fn World.redesign(edit self, design: Design) { @station.redesign(design) }
+
 pub fn World.invite(edit self, visit: Visit) { @station.receive(visit) }
 
 // Takes up another commission, and goes on watching in the same way.

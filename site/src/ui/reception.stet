@@ -1,6 +1,7 @@
 // The left panel: the commission, who is coming, and how their visit is going.
 import icons { Icon }
 import ../commissions
+import ../editor
 import ../game
 import ../trial { Verdict }
 import ../visit { Visit }
@@ -42,7 +43,7 @@ pub view Reception() {
 
 view CommissionPicker() {
   <section>
-    <select aria-label="Commission" value={game.chosen} on.change={game.open(value)}>
+    <select aria-label="Commission" value={game.chosen} on.change={editor.open(value)}>
       for index, commission in commissions.all key index {
         <option value={index}>"{index + 1}. {commission.title}"</option>
       }
@@ -85,7 +86,7 @@ view Status() {
     if @has_passed {
       <strong>"This design has passed."</strong>
       if game.chosen + 1 < commissions.all.size {
-        <button class="primary" on.click={game.open(game.chosen + 1)}>"Next commission"</button>
+        <button class="primary" on.click={editor.open(game.chosen + 1)}>"Next commission"</button>
       }
     } else {
       <span>

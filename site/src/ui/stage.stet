@@ -1,0 +1,87 @@
+// The canvas, and what a pointer does on it. A press on a piece drags it, and any other pans.
+import browser
+import extra/gestures
+import vectors { vec2 }
+import ../editor
+import ../game
+import ../grip { Grip }
+import ../wheel { Point }
+
+// How near to a piece, in pixels, a press has to be.
+const mouse_reach = 16.0
+const finger_reach = 24.0
+
+data Hold { grip: Grip, pointer: Int }
+
+pub var screen: HTMLCanvasElement? = none
+var pointers = gestures.Pointers.new()
+var hold: Hold? = none
+var is_over_piece = false
+
+fn size_of(event: PointerEvent) -> Point { vec2(event.width, event.height) }
+
+fn point_under(event: PointerEvent) -> Point {
+  game.world.camera.point_under(vec2(event.x, event.y), size_of(event))
+}
+
+fn grip_under(event: PointerEvent) -> Grip? {
+  pixels = if event.touch { finger_reach } else { mouse_reach }
+  reach = pixels * game.world.camera.meters_per_pixel(size_of(event))
+  grip.at(point_under(event), reach, editor.design, editor.selected)
+}
+
+fn press(event: PointerEvent) {
+  if event.button != 0 or @hold is not none { return }
+  if @pointers.count() == 0 and grip_under(event) is some(found) {
+    @hold = Hold { grip: found, pointer: event.id }
+    editor.select(found.piece())
+    game.hold_camera()
+  } else {
+    @pointers.press(event)
+  }
+}
+
+fn move(event: PointerEvent) {
+  if @hold is some(held) {
+    // A key may have removed the piece in the middle of the drag.
+    if held.pointer != event.id or editor.selected != held.grip.piece() { return }
+    to = point_under(event)
+    editor.adjust((edit design) => held.grip.drag(edit design, to))
+  } else if @pointers.move(event) is some(motion) {
+    game.move_camera(motion, size_of(event))
+  } else {
+    @is_over_piece = grip_under(event) is not none
+  }
+}
+
+fn release(event: PointerEvent) {
+  if @hold?.pointer == event.id {
+    @hold = none
+    editor.finish()
+  } else if @pointers.lift(event) {
+    editor.select(none)
+  }
+}
+
+pub view Stage(children: view()) {
+  <div class="stage">
+    <canvas
+      role="img"
+      aria-label="Fountains inside a spinning wheel. Drag a nozzle, its handle or a basin."
+      class.can-grab={@is_over_piece}
+      on.mount={@screen = element}
+      on.pointerdown={press(event)}
+      on.pointermove={move(event)}
+      on.pointerup={release(event)}
+      on.pointercancel={
+        @pointers.cancel(event)
+        release(event)
+      }
+      on.wheel={
+        event.prevent_default()
+        game.move_camera(gestures.wheel(event, always_zooms: true), size_of(event))
+      }
+    ></canvas>
+    children()
+  </div>
+}
