@@ -3,7 +3,9 @@ import browser
 import gpu
 import graphics
 import widgets/tooltips
+import ./draw/guides
 import ./draw/scene
+import ./editor
 import ./game
 import ./ui/gauges
 import ./ui/reception { Reception }
@@ -13,6 +15,7 @@ import ./ui/workshop
 const tick_ms = 1000.0 / 60.0
 
 var has_gpu: Bool? = none
+live marks = guides.marks(editor.commission, editor.design, editor.selected)
 
 // A browser may take its GPU away, as after a long sleep, and then have none for a while. The GPU
 // holds no state, so the world carries on.
@@ -43,7 +46,7 @@ task play {
 
     if @has_gpu == true and stage.screen is some(canvas) {
       graphics.resize_to_display(canvas)
-      scene.draw(game.world, canvas)
+      scene.draw(game.world, @marks, canvas)
     }
   }
 }

@@ -102,16 +102,16 @@ test "dragging the basin under the jet passes the first puzzle, and undoing that
   set_time_limit(2m)
   tab = open_page()
   tab.type("Commission", "2. Wide of the mark")
-  drag(tab, (117.0, -0.2), (8.0, -0.2))
-  expect readings(tab) == ["18°", "50% full"]
+  drag(tab, (112.0, -0.2), (11.0, -0.2))
+  expect readings(tab) == ["27°", "50% full"]
   expect becomes_true(15s, () => tab.is_visible("This design has passed."))
   expect ledger(tab)[4] == 0
 
   tab.click("Undo")
-  expect readings(tab) == ["345°", "50% full"] and tab.is_disabled("Undo")
+  expect readings(tab) == ["330°", "50% full"] and tab.is_disabled("Undo")
   expect tab.is_visible("Seals: 0 of 1. Any change to the design loses them.")
   tab.click("Redo")
-  expect readings(tab) == ["18°", "50% full"] and tab.count(css(".sealed")) == 0
+  expect readings(tab) == ["27°", "50% full"] and tab.count(css(".sealed")) == 0
 }
 
 test "a nozzle is moved by its foot and aimed by its handle, and a tap elsewhere puts it down" {
@@ -135,6 +135,7 @@ test "a nozzle is moved by its foot and aimed by its handle, and a tap elsewhere
 test "pieces are added up to the commission's limit, set by sliders, and removed" {
   tab = open_page()
   tab.type("Commission", "4. Turning back")
+  tab.click("Remove")
   expect tab.texts(css(".spare")) == ["1", "1"]
   tab.click("Add a nozzle")
   expect tab.is_disabled("Add a nozzle") and tab.texts(css(".spare")) == ["0", "1"]
@@ -146,7 +147,8 @@ test "pieces are added up to the commission's limit, set by sliders, and removed
   tab.click("Remove")
   expect tab.texts(css(".spare")) == ["0", "1"]
   tab.click("Start again")
-  expect tab.texts(css(".spare")) == ["1", "1"]
+  tab.click("Add a basin")
+  expect tab.texts(css(".spare")) == ["0", "0"]
 }
 
 test "pumping water to the hub makes everyone heavier" {
@@ -274,4 +276,28 @@ test "guests stand on their rugs by a lit lantern, and then make way for the nex
   expect shade_above(tab, 15.0, 0.85) == :gold
   expect shade_above(tab, 107.0, 7.0) != :white
   expect shade_above(tab, 47.0, 6.3) == :white
+}
+
+test "a puddle shows where a jet misses, and a selected nozzle shows its handle and forecasts" {
+  set_time_limit(5m)
+  tab = open_with_gpu()
+  tab.type("Commission", "2. Wide of the mark")
+  skip_ahead(tab, 1s)
+  expect shade_above(tab, 12.0, 0.1) == :blue
+  expect shade_above(tab, 15.3, 2.9) == :red
+  expect shade_above(tab, 103.3, 2.9) != :red
+
+  // This nozzle's water would come down on tile 22.6 at the spin of Mars, whose guests are away.
+  tab.type("Commission", "3. Two homes")
+  tab.type("Place", "-10")
+  tab.type("Speed", "63")
+  skip_ahead(tab, 1s)
+  expect shade_above(tab, 10.0, 2.72) == :white
+  expect shade_above(tab, 22.6, 0.12) == :red
+  expect shade_above(tab, 50.0, -0.36) == :red
+
+  tab.click("Remove")
+  skip_ahead(tab, 1s)
+  expect shade_above(tab, 10.0, 2.72) != :white
+  expect shade_above(tab, 22.6, 0.12) != :red
 }

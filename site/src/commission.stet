@@ -36,10 +36,14 @@ pub fn Commission.add(self, kind: Kind, edit design: Design) -> Piece? {
   if @spare(kind, design) <= 0 { return none }
   taken = @visits.flat_map(visit => visit.rugs) + design.tiles_of(:nozzle) + design.basins
   clearance = if kind == :basin { 5 } else { 4 }
-  tiles = List.filled_by(wheel.tile_count, tile => wheel.wrap(tile)).sorted_by(tile => (
-    taken.any(other => wheel.steps_between(other, tile) < clearance),
-    wheel.steps_between(0, tile),
-  ))
+  tiles = List
+    .filled_by(wheel.tile_count, tile => wheel.wrap(tile))
+    .sorted_by(
+      tile => (
+        taken.any(other => wheel.steps_between(other, tile) < clearance),
+        wheel.steps_between(0, tile),
+      )
+    )
 
   for tile in tiles {
     if design.add(kind, tile) is some(piece) { return piece }

@@ -44,10 +44,10 @@ fn wide_of_the_mark() -> Commission {
   Commission {
     title: "Wide of the mark",
     brief: "The last designer thought that what goes up comes straight down. Drag the basin to where the water really lands.",
-    visits: [party(:earth, [12, 107, 45, 70], (1, 3.4))],
+    visits: [party(:earth, [15, 103, 40, 60, 82], (0, 4.6))],
     nozzles: 1,
     basins: 1,
-    sketch: Design { nozzles: [Nozzle { tile: 115, speed: 95 }], basins: [115] },
+    sketch: Design { nozzles: [Nozzle { tile: 110, speed: 135 }], basins: [110] },
   }
 }
 
@@ -72,6 +72,7 @@ fn turning_back() -> Commission {
     ],
     nozzles: 1,
     basins: 1,
+    sketch: Design { nozzles: [Nozzle { tile: 4, speed: 110 }] },
   }
 }
 
@@ -100,6 +101,7 @@ fn dry_season() -> Commission {
     ],
     nozzles: 1,
     basins: 0,
+    sketch: Design { nozzles: [Nozzle { tile: 7, speed: 120 }] },
   }
 }
 
@@ -116,5 +118,6 @@ fn state_banquet() -> Commission {
     ],
     nozzles: 3,
     basins: 4,
+    sketch: Design { nozzles: [Nozzle { tile: 0, lean: -30, speed: 100 }] },
   }
 }

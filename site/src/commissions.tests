@@ -20,7 +20,7 @@ fn jet(tile: Tile, lean: design.Lean, speed: design.Speed) -> Nozzle {
 
 const solutions: List<Design> = [
   all[0].sketch,
-  Design { nozzles: [jet(115, 0, 95)], basins: [6] },
+  Design { nozzles: [jet(110, 0, 135)], basins: [9] },
   Design { nozzles: [jet(110, -14, 92)], basins: [0, 14] },
   Design { nozzles: [jet(5, -48, 68)], basins: [116] },
   Design { nozzles: [jet(100, 15, 80), jet(40, -30, 110)], basins: [3, 44, 91], hub_percent: 100 },

@@ -21,8 +21,8 @@ pub data Nozzle { tile: Tile, lean: Lean = 0, speed: Speed = 60 }
 pub Nozzle is Json
 
 pub table Kind | title: Str {
-  nozzle | "Nozzle"
-  basin | "Basin"
+  nozzle       | "Nozzle"
+  basin        | "Basin"
 }
 
 // One of a design's nozzles or basins, by its place in that list.

@@ -53,6 +53,11 @@ fn rose_window(radius: F32, bearing: F32, tint: Rgb, lens: Lens) -> Rgba {
   }
 
   cover(edit picture, leading * smoothstep(1.6, 3.0, radius) * 0.8, brass * 0.045)
+
+  // Arrowheads round the edge point the way that the wheel spins.
+  arrow = vec2(from_nearest(bearing, 12) * radius, (radius - arcade_radius + 0.45).abs())
+  arrowhead = max(arrow.x + arrow.y * 2.4 - 0.3, -0.1 - arrow.x - arrow.y * 0.8) * 0.4
+  lens.paint(edit picture, arrowhead, brass * 0.2)
   picture * lens.inside(radius - floor_radius)
 }
 

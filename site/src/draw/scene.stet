@@ -7,6 +7,7 @@ import ../world { World }
 import ./colors
 import ./fittings
 import ./guests
+import ./guides { Mark }
 import ./hub { Machinery }
 import ./hull { Hull }
 import ./jets
@@ -15,7 +16,7 @@ import ./lens { Lens, Sprite }
 import ./sky { Planet }
 import ./spills
 
-pub fn draw(world: World, canvas: HTMLCanvasElement) {
+pub fn draw(world: World, guides: List<Mark>, canvas: HTMLCanvasElement) {
   var frame = g.Frame.new(canvas)
   lens = Lens.of(world, frame.width, frame.height)
   scene = frame.render_to_texture(frame.width, frame.height, s.black.opaque(), (edit pass) => {
@@ -23,7 +24,11 @@ pub fn draw(world: World, canvas: HTMLCanvasElement) {
     draw_sky(edit pass, world, lens)
     draw_wheel(edit pass, world, lens)
     draw_all(edit pass, guests.of(world, lens), lens)
-    draw_water(edit pass, world, lens)
+    draw_all(edit pass, fittings.pools(world.station), lens)
+    draw_all(edit pass, spills.puddles(world.station), lens)
+    draw_all(edit pass, guides, lens)
+    draw_all(edit pass, jets.streaks(world) + spills.spray(world.station, lens), lens)
+    draw_all(edit pass, fittings.spouts(world.station), lens)
     draw_all(edit pass, lanterns.of(world), lens)
   })
 
@@ -52,13 +57,6 @@ fn draw_wheel(edit pass: g.RenderPass, world: World, lens: Lens) {
   tint = colors.of(mood.leaving.guests).mix(colors.of(mood.arriving.guests), mood.changeover)
   draw_all(edit pass, [Hull.of(world.station, tint)], lens)
   draw_all(edit pass, [Machinery.of(world.station)], lens)
-}
-
-fn draw_water(edit pass: g.RenderPass, world: World, lens: Lens) {
-  draw_all(edit pass, fittings.pools(world.station), lens)
-  draw_all(edit pass, spills.puddles(world.station), lens)
-  draw_all(edit pass, jets.streaks(world) + spills.spray(world.station, lens), lens)
-  draw_all(edit pass, fittings.spouts(world.station), lens)
 }
 
 fn draw_all<T: Sprite + Plain>(edit pass: g.RenderPass, sprites: List<T>, lens: Lens) {

@@ -42,7 +42,7 @@ pub fn stars() -> List<Star> {
 // A star is smeared along the way that it seems to be going.
 fn Star.ends(self, lens: Lens) -> (Vec2, Vec2) {
   head = @at.rotate(lens.sky_turn)
-  (head.rotate(direction(lens.sky_drift * -0.022 - 0.0001)), head)
+  (head.rotate(direction(lens.sky_drift * -0.012 - 0.0001)), head)
 }
 
 pub Star is Sprite {

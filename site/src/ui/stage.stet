@@ -1,7 +1,7 @@
 // The canvas, and what a pointer does on it. A press on a piece drags it, and any other pans.
 import browser
-import extra/gestures
 import vectors { vec2 }
+import extra/gestures
 import ../editor
 import ../game
 import ../grip { Grip }

@@ -12,7 +12,9 @@ pub view Workbench() {
     if editor.selected is some(piece) {
       <Inspector piece={piece}/>
     } else {
-      <p class="hint">"Pick up a nozzle or a basin to move it, and to see where the water will land for each delegation."</p>
+      <p class="hint">
+        "Pick up a nozzle or a basin to move it, and to see where the water will land for each delegation."
+      </p>
     }
   </section>
 }
@@ -20,7 +22,12 @@ pub view Workbench() {
 view AddButton(kind: Kind) {
   live spare = editor.commission.spare(kind, editor.design)
 
-  <button class="add" aria-label="Add a {kind.name}" disabled={@spare <= 0} on.click={editor.add(kind)}>
+  <button
+    class="add"
+    aria-label="Add a {kind.name}"
+    disabled={@spare <= 0}
+    on.click={editor.add(kind)}
+  >
     <Icon name={icons.plus}/>
     {kind.title}
     <small class="spare">"{@spare}"</small>
@@ -102,13 +109,30 @@ view Slider(label: Str, reading: Str, low: Int, high: Int, at: Int, on.slide: In
 }
 
 pub view HistoryButtons() {
-  <button class="ghost icon" aria-label="Undo" data-tip="Undo" disabled={not editor.history.can_undo()} on.click={editor.undo()}>
+  <button
+    class="ghost icon"
+    aria-label="Undo"
+    data-tip="Undo"
+    disabled={not editor.history.can_undo()}
+    on.click={editor.undo()}
+  >
     <Icon name={icons.undo_2}/>
   </button>
-  <button class="ghost icon" aria-label="Redo" data-tip="Redo" disabled={not editor.history.can_redo()} on.click={editor.redo()}>
+  <button
+    class="ghost icon"
+    aria-label="Redo"
+    data-tip="Redo"
+    disabled={not editor.history.can_redo()}
+    on.click={editor.redo()}
+  >
     <Icon name={icons.redo_2}/>
   </button>
-  <button class="ghost icon" aria-label="Start again" data-tip="Start again" on.click={editor.reset()}>
+  <button
+    class="ghost icon"
+    aria-label="Start again"
+    data-tip="Start again"
+    on.click={editor.reset()}
+  >
     <Icon name={icons.eraser}/>
   </button>
 }
