@@ -301,3 +301,17 @@ test "a puddle shows where a jet misses, and a selected nozzle shows its handle 
   expect shade_above(tab, 10.0, 2.72) != :white
   expect shade_above(tab, 22.6, 0.12) != :red
 }
+
+test "fireworks fill the wheel when a design passes" {
+  set_time_limit(5m)
+  tab = open_with_gpu()
+  tab.type("Commission", "2. Wide of the mark")
+  drag(tab, (112.0, -0.2), (11.0, -0.2))
+  skip_ahead(tab, 1s)
+  expect not is_found(tab, :green, 30, 90, 5.5)
+
+  tab.set_gpu_drawing(false)
+  expect becomes_true(15s, () => tab.is_visible("This design has passed."))
+  skip_ahead(tab, 1.5s)
+  expect is_found(tab, :green, 30, 90, 5.5)
+}

@@ -3,7 +3,7 @@ import ./station { Station }
 import ./trial
 import ./visit { Visit }
 
-const applause_ticks = 170
+pub const applause_ticks = 170
 
 // `applause` counts the ticks since these guests finished their run.
 pub data Tour { is_on: Bool = true, applause: Int = 0 }

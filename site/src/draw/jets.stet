@@ -1,8 +1,7 @@
 // The water in flight. Each drop is a short streak, from where it was a moment ago to where it is.
 import shading { Quad, Rgb, Rgba, Vec2, rgb }
-import ../drop { Drop }
-import ../wheel { Point }
 import ../world { World }
+import ./exposure { Exposure }
 import ./lens { Lens, Sprite, light }
 import ./shapes
 
@@ -54,24 +53,6 @@ fn add_trails(edit streaks: List<Streak>, world: World) {
       })
     }
   }
-}
-
-// How the camera saw the world at a recent tick. `turn` takes a point as it's seen from outside to
-// its place on the screen.
-data Exposure { tick: Int, turn: Point }
-
-fn Exposure.of(world: World, ticks_ago: Int) -> Exposure {
-  (pose, camera) = (world.station.pose(), world.camera)
-  camera_turned = pose.spin * wheel.tick_seconds * F64(ticks_ago) * (1.0 - camera.detachment)
-  Exposure {
-    tick: pose.tick - ticks_ago,
-    turn: wheel.turning(camera.framing.turn - pose.angle + camera_turned),
-  }
-}
-
-// A drop that hadn't been thrown yet is shown at its nozzle.
-fn Exposure.place_of(self, drop: Drop) -> Vec2 {
-  drop.seen_from_outside(max(@tick, drop.launched_at)).rotate(@turn).to_f32()
 }
 
 pub Streak is Sprite {

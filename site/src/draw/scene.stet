@@ -5,6 +5,7 @@ import graphics as g
 import shading as s { Rgb, Vec2 }
 import ../world { World }
 import ./colors
+import ./fireworks
 import ./fittings
 import ./guests
 import ./guides { Mark }
@@ -27,7 +28,7 @@ pub fn draw(world: World, guides: List<Mark>, canvas: HTMLCanvasElement) {
     draw_all(edit pass, fittings.pools(world.station), lens)
     draw_all(edit pass, spills.puddles(world.station), lens)
     draw_all(edit pass, guides, lens)
-    draw_all(edit pass, jets.streaks(world) + spills.spray(world.station, lens), lens)
+    draw_all(edit pass, jets.streaks(world) + spills.spray(world.station, lens) + fireworks.of(world), lens)
     draw_all(edit pass, fittings.spouts(world.station), lens)
     draw_all(edit pass, lanterns.of(world), lens)
   })
