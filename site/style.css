@@ -10,7 +10,7 @@
   --brass: #e0ac54;
   --hairline: rgb(224 172 84 / 0.22);
   --faint: #a9b1cc;
-  --panel-width: 18.5rem;
+  --panel-width: 17rem;
 }
 
 html, body { background: var(--night); }
@@ -42,7 +42,7 @@ html, body { background: var(--night); }
   gap: 0.8rem;
   max-height: calc(100dvh - 1.5rem);
   margin: 0.75rem;
-  padding: 0.9rem 1rem;
+  padding: 0.8rem;
   overflow-y: auto;
   border: 1px solid var(--hairline);
   border-radius: 0.8rem;

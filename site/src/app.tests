@@ -168,6 +168,45 @@ test "random clicking never breaks the page" {
   expect ledger(tab)[5] == 6000
 }
 
+// ## What is saved
+
+test "a reload keeps the design and the commission's tick, but the seal has to be earned again" {
+  tab = open_page()
+  tab.type("Commission", "2. Wide of the mark")
+  tab.click("Remove")
+  tab.reload()
+  expect tab.texts(css(".spare")) == ["1", "0"]
+
+  tab.store(:local, "portfolio", saved_with(`[{"tile":110,"lean":0,"speed":135}]`))
+  tab.reload()
+  expect becomes_true(15s, () => tab.is_visible("This design has passed."))
+  tab.reload()
+  expect tab.texts(css("option")).filter(title => title.ends_with("✓")) == ["2. Wide of the mark ✓"]
+  expect tab.count(css(".sealed")) == 0
+}
+
+fn saved_with(nozzles: Str) -> Text {
+  `{"open":"Wide of the mark","designs":{"Wide of the mark":{"basins":[9],"nozzles":`
+    + nozzles
+    + `}}}`
+}
+
+test "a saved design that breaks the rules is set aside" {
+  (nozzles, guests) = each((`[{"tile":1},{"tile":5}]`, "Earth"), (`[{"tile":500}]`, "Trappist"))
+  tab = open_page()
+  tab.store(:local, "portfolio", saved_with(nozzles))
+  tab.reload()
+  expect tab.texts(css(".invitation strong")).first() == guests
+  expect tab.texts(css(".spare"))[0] == (if guests == "Earth" { "0" } else { "3" })
+}
+
+test "the page starts paused for someone who has asked for less motion" {
+  tab = open_blank_tab()
+  tab.set_reduced_motion(true)
+  tab.visit("/")
+  expect tab.attribute("Pause", "aria-pressed") == "true"
+}
+
 // ## The picture
 
 fn open_with_gpu() -> BrowserTab {

@@ -14,9 +14,10 @@ pub live design = game.world.station.trial.design
 pub live commission = game.world.station.commission
 
 pub fn open(index: Int) {
+  finish()
   game.open(index)
   @history.clear()
-  (@selected, @before_drag) = (@design.pieces().first(), none)
+  @selected = @design.pieces().first()
 }
 
 pub fn select(piece: Piece?) { @selected = piece }
@@ -37,7 +38,9 @@ pub fn adjust(make_change: fn(edit Design)) {
 
 pub fn finish() {
   before = @before_drag.take() else return
-  if before != @design { @history.record(before) }
+  if before == @design { return }
+  @history.record(before)
+  game.save_design()
 }
 
 fn change(make_change: fn(edit Design)) {
@@ -77,5 +80,6 @@ pub fn redo() {
 
 fn restore(version: Design) {
   game.redesign(version)
+  game.save_design()
   if @selected is some(piece) and not version.pieces().has(piece) { @selected = none }
 }

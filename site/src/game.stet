@@ -1,8 +1,10 @@
 // The page's state: which commission is open, and the world that is running it.
 import extra/gestures
+import storage
 import ./camera { Viewpoint }
 import ./commissions
 import ./design { Design }
+import ./portfolio { Portfolio }
 import ./visit { Visit }
 import ./wheel { Point }
 import ./world { World }
@@ -13,14 +15,32 @@ pub table Pace | ticks: Int {
   fast         | 4
 }
 
-pub var chosen = 0
-pub var world = World.new(commissions.all[0], commissions.all[0].sketch)
-pub var pace = Pace.usual
+live saved = storage.slot("portfolio", Portfolio {})
+pub live honors = @saved.value.honors
+
+pub var chosen = @saved.value.open_index()
+pub var world = World.new(commissions.all[@chosen], @saved.value.design_for(commissions.all[@chosen]))
+
+// From the floor the whole sky goes round, so it starts still for anyone who has asked for that.
+pub var pace = if Window.matches_media("(prefers-reduced-motion: reduce)") { Pace.paused } else { Pace.usual }
 
 pub fn open(index: Int) {
   commission = commissions.all.get(index) else return
   @chosen = index
-  @world.start_over(commission, commission.sketch)
+  @world.start_over(commission, @saved.value.design_for(commission))
+  @saved.change(it => it.open = commission.title)
+}
+
+pub fn save_design() {
+  (title, design) = (@world.station.commission.title, @world.station.trial.design)
+  @saved.change(it => it.designs[title] = design)
+}
+
+task record_pass {
+  run while @world.station.has_passed()
+
+  title = @world.station.commission.title
+  @saved.change(it => it.honor(title))
 }
 
 // The page calls this 60 times a second. The camera keeps its own pace.

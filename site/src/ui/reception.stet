@@ -45,7 +45,8 @@ view CommissionPicker() {
   <section>
     <select aria-label="Commission" value={game.chosen} on.change={editor.open(value)}>
       for index, commission in commissions.all key index {
-        <option value={index}>"{index + 1}. {commission.title}"</option>
+        tick = if game.honors.has(commission.title) { " ✓" } else { "" }
+        <option value={index}>"{index + 1}. {commission.title}{tick}"</option>
       }
     </select>
     <p class="brief">{game.world.station.commission.brief}</p>
