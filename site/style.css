@@ -66,9 +66,9 @@ html, body { background: var(--night); }
 .panel section { display: grid; gap: 0.5rem; margin: 0; }
 .panel section + section { padding-top: 0.8rem; border-top: 1px solid var(--hairline); }
 .panel p { margin: 0; }
-.panel h1 { margin: 0; color: var(--brass); font-size: 1.6rem; font-weight: 400; line-height: 1.1; }
+.panel h1 { margin: 0; color: var(--brass); font-size: 1.45rem; font-weight: 400; line-height: 1.1; }
 .panel h1 small { display: block; color: var(--faint); font-size: 1rem; font-style: italic; }
-.panel h2 { margin: 0; color: var(--brass); font: 600 0.7rem var(--font-sans); letter-spacing: 0.14em; text-transform: uppercase; }
+.panel section h2 { margin: 0; color: var(--brass); font: 600 0.7rem var(--font-sans); letter-spacing: 0.14em; text-transform: uppercase; }
 .toolbar { display: flex; align-items: center; justify-content: space-between; gap: 0.25rem; }
 .segmented { display: flex; flex: 1; }
 .segmented button { flex: 1; }
@@ -105,6 +105,9 @@ html, body { background: var(--night); }
 .is-wet { --tone: #ff5147; }
 .outcome { display: grid; gap: 0.5rem; font-size: 0.8rem; }
 .outcome.passed { color: var(--brass); font-size: 1rem; }
+
+.help { width: min(50rem, 94vw); max-width: none; }
+.help h2 { margin: 0; color: var(--brass); font-weight: 400; }
 
 /* ## Workshop */
 

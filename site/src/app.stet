@@ -8,6 +8,7 @@ import ./draw/scene
 import ./editor
 import ./game
 import ./ui/gauges
+import ./ui/help
 import ./ui/reception { Reception }
 import ./ui/stage
 import ./ui/workshop
@@ -52,7 +53,7 @@ task play {
 }
 
 view Page() {
-  <main class="embassy dark">
+  <main class="embassy dark" on.keydown={help.press(event)}>
     <stage.Stage>
       if @has_gpu == false { <p class="alert">"This page needs WebGPU."</p> }
     </stage.Stage>

@@ -161,6 +161,32 @@ test "pumping water to the hub makes everyone heavier" {
   expect verdict(tab) == "The guests feel too heavy. Let some water out of the hub."
 }
 
+test "the keyboard can add, select, remove and undo, and opens the help" {
+  tab = open_page()
+  tab.press("n")
+  expect tab.is_visible("Nozzle 10") and tab.texts(css(".spare")) == ["2", "0"]
+  tab.press("s")
+  expect tab.is_visible("Basin 1")
+  tab.press("backspace")
+  expect tab.texts(css(".spare")) == ["2", "1"]
+  tab.press("ctrl+z")
+  expect tab.texts(css(".spare")) == ["2", "0"]
+  tab.press("o")
+  expect tab.is_visible("You hang still among the stars, and the drops fly straight.")
+  tab.press("?")
+  expect tab.is_visible("Select the next piece")
+  tab.click("Close")
+  expect not tab.is_visible("Select the next piece")
+}
+
+test "the page fits a phone" {
+  tab = open_page()
+  tab.resize(360, 740)
+  tab.type("Commission", "7. State banquet")
+  expect not tab.overflows_horizontally(css("html"))
+  expect tab.bounding_box(css("canvas")).height == 360.0
+}
+
 test "random clicking never breaks the page" {
   set_time_limit(2m)
   tab = open_page()

@@ -5,6 +5,7 @@ import ../editor
 import ../game
 import ../trial { Verdict }
 import ../visit { Visit }
+import ./help { Help }
 
 table advice(verdict: Verdict) -> Str {
   :settling     => "Umbrellas up, until the spin and the water settle."
@@ -18,7 +19,10 @@ table advice(verdict: Verdict) -> Str {
 
 pub view Reception() {
   <aside class="panel reception" aria-label="Reception">
-    <h1><small>"Fountain in a"</small>" Spinning Embassy"</h1>
+    <header class="toolbar">
+      <h1><small>"Fountain in a"</small>" Spinning Embassy"</h1>
+      <Help/>
+    </header>
     <CommissionPicker/>
     <section>
       <h2>"Delegations"</h2>
