@@ -13,7 +13,7 @@
   --panel-width: 17rem;
 }
 
-html, body { background: var(--night); }
+html, body, .embassy { background: var(--night); }
 
 /* These match draw/colors.stet. */
 .from-luna { --people: #e7eaf9; }
@@ -53,14 +53,20 @@ html, body { background: var(--night); }
   .stage { grid-column: 1 / -1; }
 }
 
+@media (min-width: 1001px) {
+  .stage canvas { mask-image: linear-gradient(to right, transparent, black 1rem calc(100% - 1rem), transparent); }
+}
+
 @media (max-width: 1000px) {
   .embassy { grid-template: "stage stage" min(100vw, 90dvh) "reception workshop" auto / 1fr 1fr; }
   .panel { max-height: none; }
 }
 
+/* On a phone the wheel stays in sight while the panels scroll under it. */
 @media (max-width: 600px) {
-  .embassy { grid-template: "stage" 100vw "reception" auto "workshop" auto / minmax(0, 1fr); }
-  .reception { margin-bottom: 0; }
+  html { scroll-padding-top: min(100vw, 56dvh); }
+  .embassy { display: flow-root; }
+  .stage { position: sticky; top: 0; z-index: 2; height: min(100vw, 56dvh); background: var(--night); }
 }
 
 .panel section { display: grid; gap: 0.5rem; margin: 0; }
@@ -106,7 +112,7 @@ html, body { background: var(--night); }
 .outcome { display: grid; gap: 0.5rem; font-size: 0.8rem; }
 .outcome.passed { color: var(--brass); font-size: 1rem; }
 
-.help { width: min(50rem, 94vw); max-width: none; }
+.help { background: #0d1228; width: min(50rem, 94vw); max-width: none; }
 .help h2 { margin: 0; color: var(--brass); font-weight: 400; }
 
 /* ## Workshop */

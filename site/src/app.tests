@@ -238,7 +238,7 @@ test "the page starts paused for someone who has asked for less motion" {
 fn open_with_gpu() -> BrowserTab {
   tab = open_blank_tab()
   tab.add_gpu()
-  tab.resize(480, 480)
+  tab.resize(480, 900)
   tab.set_frame_rate(10)
   tab.visit("/")
   wait(200ms)
@@ -379,4 +379,26 @@ test "fireworks fill the wheel when a design passes" {
   expect becomes_true(15s, () => tab.is_visible("This design has passed."))
   skip_ahead(tab, 1.5s)
   expect is_found(tab, :green, 30, 90, 5.5)
+}
+
+test "the picture comes back after the GPU is lost, and the design is as it was" {
+  set_time_limit(5m)
+  tab = open_with_gpu()
+  tab.type("Commission", "2. Wide of the mark")
+  tab.lose_gpu(missing_for: 1s)
+  skip_ahead(tab, 6s)
+  expect shade_above(tab, 112.0, -0.35) == :blue
+  expect shade_above(tab, 0.0, 4.6) == :white
+}
+
+test "the thrusters burn while the spin changes" {
+  set_time_limit(5m)
+  tab = open_with_gpu()
+  expect shade_above(tab, 13.0, -1.75) == :dark
+  tab.click("Invite Kepler")
+  skip_ahead(tab, 1s)
+
+  // To speed the wheel up, the flame has to point against the spin.
+  expect shade_above(tab, 13.0, -1.75) is :gold | :red | :white
+  expect shade_above(tab, 17.0, -1.75) == :dark
 }

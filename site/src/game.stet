@@ -1,6 +1,6 @@
 // The page's state: which commission is open, and the world that is running it.
-import extra/gestures
 import storage
+import extra/gestures
 import ./camera { Viewpoint }
 import ./commissions
 import ./design { Design }
@@ -19,10 +19,16 @@ live saved = storage.slot("portfolio", Portfolio {})
 pub live honors = @saved.value.honors
 
 pub var chosen = @saved.value.open_index()
-pub var world = World.new(commissions.all[@chosen], @saved.value.design_for(commissions.all[@chosen]))
+
+pub var world =
+  World.new(commissions.all[@chosen], @saved.value.design_for(commissions.all[@chosen]))
 
 // From the floor the whole sky goes round, so it starts still for anyone who has asked for that.
-pub var pace = if Window.matches_media("(prefers-reduced-motion: reduce)") { Pace.paused } else { Pace.usual }
+pub var pace = if Window.matches_media("(prefers-reduced-motion: reduce)") {
+  Pace.paused
+} else {
+  Pace.usual
+}
 
 pub fn open(index: Int) {
   commission = commissions.all.get(index) else return

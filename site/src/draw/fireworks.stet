@@ -20,11 +20,23 @@ pub fn of(world: World) -> List<Streak> {
   if not 0 < world.tour.applause < applause_ticks { return [] }
   station = world.station
   own_color = colors.of(station.visit.guests)
-  seal = Burst { center: station.visit.lantern.center(), sparks: 90, speed: 3.0, colors: [own_color] }
+  seal = Burst {
+    center: station.visit.lantern.center(),
+    sparks: 90,
+    speed: 3.0,
+    colors: [own_color],
+  }
+
   if not station.has_passed() { return seal.streaks(world) }
 
   every_color = station.commission.visits.map(visit => colors.of(visit.guests))
-  finale = Burst { center: vec2(0.0, 0.0), sparks: 700, speed: 8.0, colors: every_color + [colors.lamplight] }
+  finale = Burst {
+    center: vec2(0.0, 0.0),
+    sparks: 700,
+    speed: 8.0,
+    colors: every_color + [colors.lamplight],
+  }
+
   seal.streaks(world) + finale.streaks(world)
 }
 
@@ -37,7 +49,12 @@ fn Burst.streaks(self, world: World) -> List<Streak> {
   var streaks = List<Streak>()
   for k in 0..@sparks {
     outward = wheel.turning(F64(random(2 * k)) * tau) * (F64(random(2 * k + 1)).sqrt() * @speed)
-    spark = Drop { origin, velocity: outward + origin.perpendicular() * start.spin, launched_at: start.tick }
+    spark = Drop {
+      origin,
+      velocity: outward + origin.perpendicular() * start.spin,
+      launched_at: start.tick,
+    }
+
     if wheel.height_of(spark.seen_from_outside(now.tick)) < 0.0 { continue }
     twinkle = 1.2 + 0.6 * (F32(age + 7 * k) * 0.4).sin()
     streaks.push(Streak {

@@ -28,7 +28,11 @@ pub fn draw(world: World, guides: List<Mark>, canvas: HTMLCanvasElement) {
     draw_all(edit pass, fittings.pools(world.station), lens)
     draw_all(edit pass, spills.puddles(world.station), lens)
     draw_all(edit pass, guides, lens)
-    draw_all(edit pass, jets.streaks(world) + spills.spray(world.station, lens) + fireworks.of(world), lens)
+    draw_all(
+      edit pass,
+      jets.streaks(world) + spills.spray(world.station, lens) + fireworks.of(world),
+      lens,
+    )
     draw_all(edit pass, fittings.spouts(world.station), lens)
     draw_all(edit pass, lanterns.of(world), lens)
   })

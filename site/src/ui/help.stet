@@ -7,7 +7,16 @@ import ../design { Kind }
 import ../editor
 import ../game { Pace }
 
-type Order = look(Viewpoint) | add(Kind) | pace(Pace) | select_next | deselect | remove | undo | redo | help
+type Order =
+  | look(Viewpoint)
+  | add(Kind)
+  | pace(Pace)
+  | select_next
+  | deselect
+  | remove
+  | undo
+  | redo
+  | help
 
 const commands: List<Command<Order>> = [
   Command { id: :look(:floor), label: "Watch from the floor", keys: "f" },
@@ -44,7 +53,12 @@ pub fn press(event: KeyEvent) {
 }
 
 pub view Help() {
-  <button class="ghost icon" aria-label="How to play" data-tip="How to play" on.click={@is_open = true}>
+  <button
+    class="ghost icon"
+    aria-label="How to play"
+    data-tip="How to play"
+    on.click={@is_open = true}
+  >
     <Icon name={icons.circle_help}/>
   </button>
   if @is_open {
@@ -63,9 +77,17 @@ pub view Help() {
 
 view Rules() {
   <div class="stack">
-    <p>"The embassy spins to give each delegation the gravity of home. A drop that leaves a nozzle flies straight, but the floor turns under it, so every spin gives a jet a different curve."</p>
-    <p>"Drag a nozzle or a basin along the floor, and drag a nozzle's handle to aim it. The dotted lines show where its water will go for each delegation, and the stripes under the floor show where they will stand. Scroll or pinch to zoom."</p>
-    <p>"A delegation gives its seal after six seconds at its own spin, with dry feet and with water running through its lantern. A design passes when it has every seal."</p>
-    <p>"Puddles spread until they drain or reach a basin. A basin can take three jets, and the hub can take any number. Water that is pumped to the hub speeds the wheel up, and guests put up with 2% either way."</p>
+    <p>
+      "The embassy spins to give each delegation the gravity of home. A drop that leaves a nozzle flies straight, but the floor turns under it, so every spin gives a jet a different curve."
+    </p>
+    <p>
+      "Drag a nozzle or a basin along the floor, and drag a nozzle's handle to aim it. The dotted lines show where its water will go for each delegation, and the stripes under the floor show where they will stand. Scroll or pinch to zoom."
+    </p>
+    <p>
+      "A delegation gives its seal after six seconds at its own spin, with dry feet and with water running through its lantern. A design passes when it has every seal."
+    </p>
+    <p>
+      "Puddles spread until they drain or reach a basin. A basin can take three jets, and the hub can take any number. Water that is pumped to the hub speeds the wheel up, and guests put up with 2% either way."
+    </p>
   </div>
 }
