@@ -120,9 +120,16 @@ pub fn Station.step(edit self) {
   // The trial is told what is really there, and nothing else changes it.
   claim identical(@trial, trial.after_observing(old @trial, @report()))
 
-  // No run makes progress while a guest stands in water, or at another spin than theirs.
+  // No run makes progress at another spin than the guests', or while one of them stands in water
+  // or has just been splashed.
   claim if @trial.progress > 0 {
-    @visit.guests.is_at_home(@rate()) and every rug in @visit.rugs { @water.puddles[rug] == 0 }
+    @visit.guests.is_at_home(spin.rate_of(@momentum, @water.hub_tank))
+  }
+
+  claim @trial.progress == 0 or every rug in @visit.rugs {
+    not visit.has_wet_feet(rug, @water, @trial.design)
+      and @water.puddles[rug] == 0
+      and every splash in @splashes { splash.landing != :guest(rug) }
   }
 
   @turn()
