@@ -49,12 +49,13 @@ html, body, .embassy { background: var(--night); }
   background: rgb(8 11 26 / 0.84);
 }
 
-@media (min-width: 1250px) and (min-aspect-ratio: 8 / 5) {
-  .stage { grid-column: 1 / -1; }
-}
-
 @media (min-width: 1001px) {
   .stage canvas { mask-image: linear-gradient(to right, transparent, black 1rem calc(100% - 1rem), transparent); }
+}
+
+@media (min-width: 1250px) and (min-aspect-ratio: 8 / 5) {
+  .stage { grid-column: 1 / -1; }
+  .stage canvas { mask-image: none; }
 }
 
 @media (max-width: 1000px) {

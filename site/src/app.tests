@@ -317,13 +317,17 @@ test "from the floor the planet goes round, and from outside the wheel does" {
   expect is_found(tab, :gold, 0, 119, 5.0)
 }
 
-test "the hub is half full, and jets go from brass nozzles to basins, where they splash" {
+test "the hub is half full, and jets go from brass nozzles to basins" {
   set_time_limit(5m)
   tab = open_with_gpu()
   expect shade_above(tab, 5.0, 9.0) == :blue
   expect shade_above(tab, 5.0, 9.5) == :dark
   expect shade_above(tab, 32.0, 0.1) == :gold
   expect shade_above(tab, 31.0, 0.1) != :gold
+
+  // That nozzle's barrel leans against the spin.
+  expect shade_above(tab, 31.6, 0.7) == :gold
+  expect shade_above(tab, 32.4, 0.7) != :gold
   expect shade_above(tab, 22.0, -0.3) == :blue
   expect shade_above(tab, 24.5, -0.3) != :blue
 }
@@ -339,6 +343,7 @@ test "guests stand on their rugs by a lit lantern, and then make way for the nex
   skip_ahead(tab, 18s)
   expect shade_above(tab, 15.0, 1.95) != :violet
   expect shade_above(tab, 15.0, 0.85) == :gold
+  expect shade_above(tab, 15.3, 1.6) == :dark
   expect shade_above(tab, 107.0, 7.0) != :white
   expect shade_above(tab, 47.0, 6.3) == :white
 }
@@ -367,13 +372,25 @@ test "a puddle shows where a jet misses, and a selected nozzle shows its handle 
   expect shade_above(tab, 22.6, 0.12) != :red
 }
 
-test "fireworks fill the wheel when a design passes" {
+// Whether anything bright is in the air just spinward of where a jet comes down.
+fn has_spray_beside(tab: BrowserTab, tile: F64) -> Bool {
+  for step in 0..40 {
+    (aside, height) = (0.6 + F64(step % 10) * 0.1, 0.15 + F64(step / 10) * 0.06)
+    (x, y) = pixel_above(tab, tile + aside, height)
+    if tab.color_at(css("canvas"), x, y).g > 130 { return true }
+  }
+
+  false
+}
+
+test "a caught jet throws up spray, and fireworks fill the wheel when the design passes" {
   set_time_limit(5m)
   tab = open_with_gpu()
   tab.type("Commission", "2. Wide of the mark")
   drag(tab, (112.0, -0.2), (11.0, -0.2))
   skip_ahead(tab, 1s)
   expect not is_found(tab, :green, 30, 90, 5.5)
+  expect has_spray_beside(tab, 8.9)
 
   tab.set_gpu_drawing(false)
   expect becomes_true(15s, () => tab.is_visible("This design has passed."))
@@ -391,7 +408,7 @@ test "the picture comes back after the GPU is lost, and the design is as it was"
   expect shade_above(tab, 0.0, 4.6) == :white
 }
 
-test "the thrusters burn while the spin changes" {
+test "while the spin changes the thrusters burn, the hub fills, and the umbrellas are up" {
   set_time_limit(5m)
   tab = open_with_gpu()
   expect shade_above(tab, 13.0, -1.75) == :dark
@@ -401,4 +418,9 @@ test "the thrusters burn while the spin changes" {
   // To speed the wheel up, the flame has to point against the spin.
   expect shade_above(tab, 13.0, -1.75) is :gold | :red | :white
   expect shade_above(tab, 17.0, -1.75) == :dark
+
+  tab.type("Pump to the hub", "100")
+  skip_ahead(tab, 2s)
+  expect shade_above(tab, 5.0, 9.5) == :blue
+  expect shade_above(tab, 15.3, 1.6) is :gold | :white
 }

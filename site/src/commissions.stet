@@ -26,7 +26,7 @@ fn open_house() -> Commission {
   rugs: List<Tile> = [115, 15, 35, 55, 75, 95]
   Commission {
     title: "Open house",
-    brief: "The house fountain suits everyone. Watch it change with the spin, or pull it apart.",
+    brief: "The house fountain suits everyone. Watch it change with the spin, or pull it apart. Six puzzles follow.",
     visits: [
       party(:trappist, rugs, (107, 7.0)),
       party(:kepler, rugs, (47, 6.3)),
