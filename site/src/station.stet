@@ -96,6 +96,7 @@ fn Station.is_settled(self) -> Bool {
 
 pub fn Station.report(self) -> Report {
   claim result.guests == @visit.guests and result.spin == @rate()
+  claim result.is_lantern_lit == (@tick < @lit_until)
   claim result.are_guests_dry == every rug in @visit.rugs { not @is_wet(rug) }
 
   Report {
