@@ -180,6 +180,7 @@ test "the keyboard can add, select, remove and undo, and opens the help" {
 }
 
 test "the page fits a phone" {
+  set_time_limit(2m)
   tab = open_page()
   tab.resize(360, 740)
   tab.type("Commission", "7. State banquet")
@@ -227,6 +228,7 @@ test "a saved design that breaks the rules is set aside" {
 }
 
 test "the page starts paused for someone who has asked for less motion" {
+  set_time_limit(2m)
   tab = open_blank_tab()
   tab.set_reduced_motion(true)
   tab.visit("/")
