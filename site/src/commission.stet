@@ -1,4 +1,5 @@
 // A job for the player: who is coming, and what there is to work with.
+import ./delegation { Delegation }
 import ./design { Design, Kind, Piece }
 import ./spin { Momentum }
 import ./visit { Visit }
@@ -16,7 +17,14 @@ pub data Commission {
   basins: Size,
   thrust: Thrust = 100,
   sketch: Design = Design {},
-} where visits.size > 0
+} where visits.size > 0 and each_comes_once(visits)
+
+// A seal is a delegation's, so one that came twice would only be tried once.
+fn each_comes_once(visits: [Visit]) -> Bool {
+  every later in 0..visits.size {
+    every earlier in 0..later { visits[earlier].guests != visits[later].guests }
+  }
+}
 
 // How many more pieces of this kind the design may have.
 pub fn Commission.spare(self, kind: Kind, design: Design) -> Int {

@@ -5,7 +5,7 @@ import ./station { Station }
 fn after_every_visit(commission: Commission, design: Design) -> Station {
   var station = Station.new(commission, design)
   for visit in commission.visits {
-    station.receive(visit)
+    station.receive(visit.guests)
     for _ in 0..25 * 60 {
       if not station.trial.sealed.has(visit.guests) { station.step() }
     }

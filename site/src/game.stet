@@ -3,9 +3,9 @@ import storage
 import extra/gestures
 import ./camera { Viewpoint }
 import ./commissions
+import ./delegation { Delegation }
 import ./design { Design }
 import ./portfolio { Portfolio }
-import ./visit { Visit }
 import ./wheel { Point }
 import ./world { World }
 
@@ -61,7 +61,7 @@ pub fn toggle_pace(pace: Pace) {
 
 pub fn redesign(design: Design) { @world.redesign(design) }
 
-pub fn invite(visit: Visit) { @world.invite(visit) }
+pub fn invite(guests: Delegation) { @world.invite(guests) }
 
 pub fn set_touring(is_on: Bool) { @world.tour.is_on = is_on }
 

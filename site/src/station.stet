@@ -2,6 +2,7 @@
 import math { tau }
 import shading { random }
 import ./commission { Commission }
+import ./delegation { Delegation }
 import ./design { Design, Nozzle }
 import ./drop { Drop, Pose, Throw }
 import ./plumbing
@@ -39,9 +40,14 @@ pub type Station {
   steady_since: Int = 0,
   lit_until: Int = 0,
 }
+  // The rugs and the lantern are always those that the commission gives for the guests who are
+  // here, so a seal can't be earned with any others.
+  claim any planned in @commission.visits { identical(planned, @visit) }
+  claim every method { identical(@commission, old @commission) }
 
 pub fn Station.new(commission: Commission, design: Design) -> Station {
   claim result.trial.design == design and result.trial.sealed.is_empty()
+  claim identical(result.commission, commission)
 
   visit = commission.visits[0]
   Station {
@@ -64,11 +70,15 @@ pub fn Station.redesign(edit self, design: Design) {
   (@trial, @steady_since) = (Trial.new(design), @tick)
 }
 
-pub fn Station.receive(edit self, visit: Visit) {
-  claim @visit.guests == visit.guests and @visit.rugs == visit.rugs
+// Guests who aren't in the commission are turned away.
+pub fn Station.receive(edit self, guests: Delegation) {
+  spec is_expected = any planned in old @commission.visits { planned.guests == guests }
+
+  claim if is_expected { @visit.guests == guests } else { identical(self, old self) }
   claim identical(@trial, old @trial)
 
-  if visit == @visit { return }
+  if guests == @visit.guests { return }
+  visit = @commission.visits.first_where(planned => planned.guests == guests) else return
   (@visit, @steady_since, @lit_until) = (visit, @tick, 0)
 }
 

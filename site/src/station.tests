@@ -46,7 +46,7 @@ test "a design that suits one spin doesn't pass if it wets the guests at another
   visits = [party(:earth, 27), party(:mars, 27)]
   var station = station_for(visits, Design { nozzles: [upright], basins: [14] })
   station.run(12)
-  station.receive(visits[1])
+  station.receive(:mars)
   station.run(20)
   expect station.trial.sealed == Set.of([Delegation.earth])
   expect station.report().verdict() == :wet and not station.has_passed()
@@ -58,13 +58,22 @@ test "a design passes when it has run dry for everyone, until it's changed" {
   var station = station_for(visits, design)
   station.run(12)
   expect not station.has_passed()
-  station.receive(visits[1])
+  station.receive(:mars)
   station.run(14)
   expect station.has_passed()
   station.redesign(design)
   expect station.has_passed()
   station.redesign(Design { ..design, hub_percent: 51 })
   expect station.trial.sealed.is_empty()
+}
+
+test "guests bring the commission's rugs and lantern, and those who aren't in it are turned away" {
+  martians = Visit { guests: :mars, rugs: [5, 50], lantern: Lantern { tile: 70, height: 3.0 } }
+  var station = station_for([party(:earth, 29), martians], Design {})
+  station.receive(:mars)
+  expect station.visit == martians
+  station.receive(:luna)
+  expect station.visit == martians
 }
 
 test "a slow jet earns no seal while its first water is still on its way to the guests" {
@@ -100,10 +109,11 @@ test "any design can be run, and then swapped for any other" (
   second: Design,
   guests: Delegation,
 ) {
-  var station = station_for([party(:kepler, 40)], first)
+  visits = Delegation.all.reversed().map(them => party(them, if them == :kepler { 40 } else { 90 }))
+  var station = station_for(visits, first)
   station.run(2)
   station.redesign(second)
-  station.receive(party(guests, 90))
+  station.receive(guests)
   station.run(2)
   expect station.water.flight.all(drop => drop.seen_from_outside(station.tick).length() < 10.0)
 }

@@ -10,7 +10,7 @@ pub data Tour { is_on: Bool = true, applause: Int = 0 }
 
 pub fn Tour.step(edit self, edit station: Station) {
   @applause = if station.trial.progress == trial.run_ticks { @applause + 1 } else { 0 }
-  if @is_on and @applause > applause_ticks { station.receive(next_visit(station)) }
+  if @is_on and @applause > applause_ticks { station.receive(next_visit(station).guests) }
 }
 
 // Those who haven't given their seal come first. Once all have, they just take turns.

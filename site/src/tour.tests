@@ -18,9 +18,9 @@ test "the tour calls first on those who have given no seal, and then goes round 
   set_time_limit(2m)
   house = commissions.all[0]
   var station = Station.new(house, house.sketch), tour = Tour {}
-  station.receive(house.visits[2])
+  station.receive(:earth)
   expect arrivals(edit station, edit tour, 2) == [:earth, :luna]
-  station.receive(house.visits[1])
+  station.receive(:kepler)
   expect arrivals(edit station, edit tour, 5) == [:kepler, :luna, :mars, :trappist, :kepler]
   expect station.has_passed()
 }

@@ -1,11 +1,11 @@
 // The station, and the way that it is being looked at.
 import ./camera { Camera, Viewpoint }
 import ./commission { Commission }
+import ./delegation { Delegation }
 import ./design { Design }
 import ./mood { Mood }
 import ./station { Station }
 import ./tour { Tour }
-import ./visit { Visit }
 
 pub type World {
   pub readonly station: Station,
@@ -36,7 +36,7 @@ pub fn World.move_camera(edit self, ticks: Int) {
 
 pub fn World.redesign(edit self, design: Design) { @station.redesign(design) }
 
-pub fn World.invite(edit self, visit: Visit) { @station.receive(visit) }
+pub fn World.invite(edit self, guests: Delegation) { @station.receive(guests) }
 
 // Takes up another commission, and goes on watching in the same way.
 pub fn World.start_over(edit self, commission: Commission, design: Design) {

@@ -70,7 +70,7 @@ view Invitation(visit: Visit) {
     class="plain invitation from-{visit.guests.name}"
     aria-label="Invite {visit.guests.title}"
     aria-pressed={@is_here}
-    on.click={game.invite(visit)}
+    on.click={game.invite(visit.guests)}
   >
     <span class="run" style.width="{@percent}%"></span>
     <span class="seal" class.sealed={@is_sealed}>
