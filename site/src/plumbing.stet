@@ -52,6 +52,8 @@ pub fn place_for(landing: Landing, water: Water, design: Design) -> Place {
 }
 
 pub fn drain_basins(edit water: Water, design: Design) {
+  claim identical(water.flight, old water.flight)
+
   for slot in 0..water.basins.size {
     level = water.basins[slot]
     if slot >= design.basins.size {
@@ -66,6 +68,8 @@ pub fn drain_basins(edit water: Water, design: Design) {
 
 // Puddles level out, run into any basin that they reach, and slowly seep away.
 pub fn drain_floor(edit water: Water, design: Design, tick: Int) {
+  claim identical(water.flight, old water.flight)
+
   for step in 0..wheel.tile_count {
     // Sweeping each way in turn keeps puddles from creeping in one direction.
     tile = wheel.wrap(if tick % 2 == 0 { step } else { -step })

@@ -9,7 +9,7 @@ import ./plumbing
 import ./spin { Momentum }
 import ./trial { Report, Trial }
 import ./visit { Landing, Visit }
-import ./water { Water }
+import ./water { HubLevel, Water }
 import ./wheel { Point, Tile }
 
 // A nozzle's flutter repeats after this many ticks. A run is longer, so it sees every drop that
@@ -44,6 +44,41 @@ pub type Station {
   // here, so a seal can't be earned with any others.
   claim any planned in @commission.visits { identical(planned, @visit) }
   claim every method { identical(@commission, old @commission) }
+  // All the water that has been thrown since the last change is this design's, at these guests'
+  // spin. So whatever changes either one has to move `steady_since`.
+  claim every drop in @water.flight {
+    drop.launched_at <= @tick
+      and (drop.launched_at <= @steady_since
+        or is_thrown_by(drop, @trial.design, @commission.momentum_for(@visit)))
+  }
+
+// Whether one of the design's nozzles threw this drop, while the wheel had this momentum and the
+// hub was about as full as the design asks.
+spec fn is_thrown_by(drop: Drop, design: Design, momentum: Momentum) -> Bool {
+  any angle: F64 {
+    any in_hub: HubLevel { is_thrown_at(drop, design, momentum, angle, in_hub) }
+  }
+}
+
+spec fn is_thrown_at(
+  drop: Drop,
+  design: Design,
+  momentum: Momentum,
+  angle: F64,
+  in_hub: HubLevel,
+) -> Bool {
+  nozzle = design.nozzles.get(drop.nozzle) else return false
+  pose = Pose {
+    tick: drop.launched_at,
+    angle,
+    spin: spin.in_radians(spin.rate_of(momentum, in_hub)),
+  }
+
+  (in_hub - design.hub_level()).abs() <= 60 and identical(drop, Drop {
+    ..Drop.thrown(fluttered(nozzle, pose.tick), pose),
+    nozzle: drop.nozzle,
+  })
+}
 
 pub fn Station.new(commission: Commission, design: Design) -> Station {
   claim result.trial.design == design and result.trial.sealed.is_empty()
@@ -64,7 +99,11 @@ pub fn Station.new(commission: Commission, design: Design) -> Station {
 // Any change to the design loses all of its seals.
 pub fn Station.redesign(edit self, design: Design) {
   claim @trial.design == design
-  claim if design != old @trial.design { @trial.sealed.is_empty() and @trial.progress == 0 }
+  claim if design != old @trial.design {
+    @trial.sealed.is_empty() and @trial.progress == 0 and @steady_since == @tick
+  } else {
+    identical(self, old self)
+  }
 
   if design == @trial.design { return }
   (@trial, @steady_since) = (Trial.new(design), @tick)
@@ -76,6 +115,7 @@ pub fn Station.receive(edit self, guests: Delegation) {
 
   claim if is_expected { @visit.guests == guests } else { identical(self, old self) }
   claim identical(@trial, old @trial)
+  claim if @visit.guests != old @visit.guests { @steady_since == @tick }
 
   if guests == @visit.guests { return }
   visit = @commission.visits.first_where(planned => planned.guests == guests) else return
@@ -108,6 +148,10 @@ pub fn Station.report(self) -> Report {
   claim result.guests == @visit.guests and result.spin == @rate()
   claim result.is_lantern_lit == (@tick < @lit_until)
   claim result.are_guests_dry == every rug in @visit.rugs { not @is_wet(rug) }
+  claim result.has_water == (@water.rim_tank > 0)
+  claim result.is_settled
+    == (@tick > @steady_since + 90
+      and every drop in @water.flight { drop.launched_at > @steady_since + 90 })
 
   Report {
     guests: @visit.guests,
@@ -142,6 +186,13 @@ pub fn Station.step(edit self) {
       and @water.puddles[rug] == 0
       and every splash in @splashes { splash.landing != :guest(rug) }
   }
+
+  // Nor does it while the tank is empty, or any water is in the air that another design threw, or
+  // that was thrown at another spin.
+  claim @trial.progress == 0
+    or (@water.rim_tank > 0 and every drop in @water.flight {
+      is_thrown_by(drop, @trial.design, @commission.momentum_for(@visit))
+    })
 
   @turn()
   plumbing.drain_basins(edit @water, @trial.design)
@@ -181,6 +232,10 @@ fn Station.bring_drops_down(edit self) {
 }
 
 fn Station.run_nozzles(edit self) {
+  proved require @steady_since == @tick
+    or (@momentum == @commission.momentum_for(@visit)
+      and (@water.hub_tank - @trial.design.hub_level()).abs() <= hub_slack)
+
   pose = @pose()
   for index, nozzle in @trial.design.nozzles {
     drop = Drop.thrown(fluttered(nozzle, @tick), pose)

@@ -88,6 +88,42 @@ test "a slow jet earns no seal while its first water is still on its way to the 
   expect station.is_lantern_lit() and station.trial.sealed.is_empty()
 }
 
+// How long it is until a run begins.
+fn Station.ticks_to_start(edit self) -> Int {
+  start = @tick
+  @step()
+  while @trial.progress == 0 and @tick < start + 2000 { @step() }
+  @tick - start
+}
+
+// The jet flutters for 90 ticks, and its drops are in the air for 121, give or take one.
+test "a new design waits for its own water, even if the old one was running well" {
+  var station = station_for([party(:earth, 60)], Design { nozzles: [upright], basins: [14] })
+  station.run(5)
+  expect station.trial.progress > 0
+  station.redesign(Design { nozzles: [upright], basins: [15] })
+  expect 210 <= station.ticks_to_start() <= 212
+}
+
+// The thrusters take 109 ticks to get from the spin of Mars to Earth's.
+test "a run waits for water that was thrown after the thrusters stopped" {
+  design = Design { nozzles: [upright], basins: [14, 23] }
+  var station = station_for([party(:mars, 60), party(:earth, 60)], design)
+  station.run(6)
+  station.receive(:earth)
+  expect 108 + 210 <= station.ticks_to_start() <= 108 + 212
+}
+
+// The pump takes 35 ticks to get within 60 drops of the 480 that it has to move. At the faster
+// spin, a drop is in the air for 118.
+test "a run waits for water that was thrown after the pump had done its work" {
+  design = Design { nozzles: [upright], basins: [14] }
+  var station = station_for([party(:earth, 60)], design)
+  station.run(5)
+  station.redesign(Design { ..design, hub_percent: 70 })
+  expect 34 + 207 <= station.ticks_to_start() <= 34 + 209
+}
+
 test "pumping water to the hub speeds the wheel up, with no help from the thrusters" {
   var station = station_for([party(:earth, 60)], Design {})
   (rate, momentum) = (station.rate(), station.momentum)

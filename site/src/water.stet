@@ -100,6 +100,10 @@ pub fn Water.launch(edit self, drop: Drop) -> Bool {
 pub fn Water.land(edit self, index: Size, place: Place) {
   require index < @flight.size and @room_in(place) > 0
   claim @flight.size == old @flight.size - 1
+  claim every at, drop in @flight {
+    identical(drop, (old @flight)[if at == index { @flight.size } else { at }])
+  }
+
   claim @held_in(place) == old @held_in(place) + 1
 
   _ = @flight.swap_remove(index)
