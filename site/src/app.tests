@@ -208,12 +208,31 @@ test "a reload keeps the design and the commission's tick, but the seal has to b
   tab.reload()
   expect becomes_true(15s, () => tab.is_visible("This design has passed."))
   tab.reload()
-  expect tab.texts(css("option")).filter(title => title.ends_with("✓")) == ["2. Wide of the mark ✓"]
+  expect ticked(tab) == ["2. Wide of the mark ✓"]
   expect tab.count(css(".sealed")) == 0
 }
 
-fn saved_with(nozzles: Str) -> Text {
-  `{"open":"Wide of the mark","designs":{"Wide of the mark":{"basins":[9],"nozzles":`
+test "the guests wait for a spreading puddle, and give no seal when it reaches one of them" {
+  tab = open_page()
+  tab.store(:local, "portfolio", saved_with(`[{"tile":104,"lean":1,"speed":140}]`, basins: "[]"))
+  tab.reload()
+  wait(3s)
+  expect verdict(tab) == "Dry so far. The guests are waiting for the water to find its level."
+  expect tab.count(css(".sealed")) == 0
+  expect becomes_true(5s, () => verdict(tab) == "A guest is getting wet!")
+  wait(20s)
+  expect tab.is_visible("Seals: 0 of 1. Any change to the design loses them.")
+  expect ticked(tab).is_empty()
+}
+
+fn ticked(tab: BrowserTab) -> List<Text> {
+  tab.texts(css("option")).filter(title => title.ends_with("✓"))
+}
+
+fn saved_with(nozzles: Str, basins: Str = "[9]") -> Text {
+  `{"open":"Wide of the mark","designs":{"Wide of the mark":{"basins":`
+    + basins
+    + `,"nozzles":`
     + nozzles
     + `}}}`
 }

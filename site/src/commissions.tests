@@ -45,6 +45,20 @@ test "after the house fountain, no sketch passes as it stands" {
   expect not after_every_visit(all[index], all[index].sketch).has_passed()
 }
 
+// Each of these once passed, and then wet a guest with a puddle that was still spreading.
+test "a puddle that's on its way to a guest earns no seal" {
+  var station =
+    Station.new(all[1], Design { nozzles: [each(jet(100, -34, 115), jet(104, 1, 140))] })
+  var was_wet = false
+  for _ in 0..4000 {
+    station.step()
+    expect station.trial.sealed.is_empty()
+    if station.report().verdict() == :wet { was_wet = true }
+  }
+
+  expect was_wet
+}
+
 test "tired thrusters can't earn a seal without the pump" {
   unpumped = Design { ..solutions[4], hub_percent: 50 }
   station = after_every_visit(all[4], unpumped)

@@ -1,5 +1,6 @@
 // How water that has come down finds its way back to the rim tank, and the pump that feeds the hub.
 import ./design { Design }
+import ./tide { Beat }
 import ./visit { Landing }
 import ./water { HubLevel, Place, Water }
 import ./wheel { Tile }
@@ -67,17 +68,17 @@ pub fn drain_basins(edit water: Water, design: Design) {
 }
 
 // Puddles level out, run into any basin that they reach, and slowly seep away.
-pub fn drain_floor(edit water: Water, design: Design, tick: Int) {
+pub fn drain_floor(edit water: Water, design: Design, beat: Beat) {
   claim identical(water.flight, old water.flight)
 
   for step in 0..wheel.tile_count {
     // Sweeping each way in turn keeps puddles from creeping in one direction.
-    tile = wheel.wrap(if tick % 2 == 0 { step } else { -step })
+    tile = wheel.wrap(if beat % 2 == 0 { step } else { -step })
     if water.puddles[tile] == 0 { continue }
     water.pour(:puddle(tile), place_at(tile, water, design), water.puddles[tile])
     spread(edit water, design, tile, wheel.wrap(tile + 1))
     spread(edit water, design, tile, wheel.wrap(tile - 1))
-    if (tick + tile * 7) % ticks_per_seep == 0 { water.pour(:puddle(tile), :rim_tank, 1) }
+    if (beat + tile * 7) % ticks_per_seep == 0 { water.pour(:puddle(tile), :rim_tank, 1) }
   }
 }
 

@@ -4,7 +4,7 @@ fn after_pouring(jets: Size, tile: Tile, design: Design) -> Water {
   for tick in 0..600 {
     for _ in 0..jets { water.pour(:rim_tank, place_at(tile, water, design), 1) }
     drain_basins(edit water, design)
-    drain_floor(edit water, design, tick)
+    drain_floor(edit water, design, tide.beat_of(tick))
   }
 
   water
@@ -29,7 +29,7 @@ test "a puddle runs into a basin, and gets no farther" {
 
 test "a puddle is gone four seconds after the jet stops" {
   var water = after_pouring(1, 60, Design {})
-  for tick in 0..240 { drain_floor(edit water, Design {}, tick) }
+  for tick in 0..240 { drain_floor(edit water, Design {}, tide.beat_of(tick)) }
   expect water.puddles.sum() == 0
 }
 

@@ -7,6 +7,7 @@ import ./design { Design, Nozzle }
 import ./drop { Drop, Pose, Throw }
 import ./plumbing
 import ./spin { Momentum }
+import ./tide { Beat, Tide }
 import ./trial { Report, Trial }
 import ./visit { Landing, Visit }
 import ./water { HubLevel, Water }
@@ -15,6 +16,9 @@ import ./wheel { Point, Tile }
 // A nozzle's flutter repeats after this many ticks. A run is longer, so it sees every drop that
 // the nozzle will ever throw.
 const flutter_ticks = 90
+
+// A run also sees all that the water will ever do, once it repeats every cycle or two.
+claim tide.cycle_ticks % flutter_ticks == 0 and 2 * tide.cycle_ticks <= trial.run_ticks
 
 // A lantern stays lit, and a splashed guest stays wet, for this many ticks.
 pub const linger_ticks = 40
@@ -26,8 +30,8 @@ const hub_slack = 60
 // `at` is as seen from the floor.
 pub data Splash { at: Point, landing: Landing, tick: Int }
 
-// `steady_since` is the tick at which the spin, the design or the guests last changed. `splashes`
-// has those of the last `linger_ticks`.
+// `steady_since` is the tick at which the spin, the design or the guests last changed, or a jet
+// last ran dry. `splashes` has those of the last `linger_ticks`.
 pub type Station {
   pub readonly commission: Commission,
   pub readonly trial: Trial,
@@ -39,6 +43,7 @@ pub type Station {
   pub readonly splashes: List<Splash> = [],
   steady_since: Int = 0,
   lit_until: Int = 0,
+  tide: Tide = Tide.new(),
 }
   // The rugs and the lantern are always those that the commission gives for the guests who are
   // here, so a seal can't be earned with any others.
@@ -75,7 +80,7 @@ spec fn is_thrown_at(
   }
 
   (in_hub - design.hub_level()).abs() <= 60 and identical(drop, Drop {
-    ..Drop.thrown(fluttered(nozzle, pose.tick), pose),
+    ..Drop.thrown(fluttered(nozzle, tide.beat_of(pose.tick)), pose),
     nozzle: drop.nozzle,
   })
 }
@@ -153,10 +158,14 @@ pub fn Station.report(self) -> Report {
     == (@tick > @steady_since + 90
       and every drop in @water.flight { drop.launched_at > @steady_since + 90 })
 
+  claim result.trend == (if result.is_settled { @tide.trend } else { :unknown })
+
+  is_settled = @is_settled()
   Report {
     guests: @visit.guests,
     spin: @rate(),
-    is_settled: @is_settled(),
+    is_settled,
+    trend: if is_settled { @tide.trend } else { :unknown },
     are_guests_dry: not @visit.rugs.any(rug => @is_wet(rug)),
     is_lantern_lit: @is_lantern_lit(),
     has_water: @water.rim_tank > 0,
@@ -194,12 +203,25 @@ pub fn Station.step(edit self) {
       is_thrown_by(drop, @trial.design, @commission.momentum_for(@visit))
     })
 
+  // The water only counts as steady once it's back at a mark. Each mark shows where it really
+  // stood, and none outlasts a change.
+  claim if @tide.trend == :steady and old @tide.trend != :steady {
+    any mark in old @tide.marks { tide.is_back_at(mark, @tick, @water) }
+  }
+
+  claim every mark in @tide.marks {
+    (old @tide.marks).has(mark) or (mark.tick == @tick and tide.stands_at(mark, @water))
+  }
+
+  claim @is_settled() or (@tide.marks.is_empty() and @tide.trend == :unknown)
+
   @turn()
   plumbing.drain_basins(edit @water, @trial.design)
-  plumbing.drain_floor(edit @water, @trial.design, @tick)
+  plumbing.drain_floor(edit @water, @trial.design, tide.beat_of(@tick))
   @bring_drops_down()
   @adjust_spin()
   @run_nozzles()
+  if @is_settled() { @tide.watch(@tick, @water) } else { @tide = Tide.new() }
   @trial.observe(@report())
 }
 
@@ -238,14 +260,18 @@ fn Station.run_nozzles(edit self) {
 
   pose = @pose()
   for index, nozzle in @trial.design.nozzles {
-    drop = Drop.thrown(fluttered(nozzle, @tick), pose)
-    if not @water.launch(Drop { ..drop, nozzle: index }) { return }
+    drop = Drop.thrown(fluttered(nozzle, tide.beat_of(@tick)), pose)
+    if not @water.launch(Drop { ..drop, nozzle: index }) {
+      // The gap in this jet has to come down before the water can be judged.
+      @steady_since = @tick
+      return
+    }
   }
 }
 
 // No two drops in a row leave quite alike, so a jet fans out a little as it goes.
-fn fluttered(nozzle: Nozzle, tick: Int) -> Throw {
-  (throw, seed) = (nozzle.throw(), 2 * tick.floor_mod(flutter_ticks))
+fn fluttered(nozzle: Nozzle, beat: Beat) -> Throw {
+  (throw, seed) = (nozzle.throw(), 2 * (beat % flutter_ticks))
   Throw {
     ..throw,
     lean: throw.lean + F64(random(seed) - 0.5) * 0.016,

@@ -153,3 +153,80 @@ test "any design can be run, and then swapped for any other" (
   station.run(2)
   expect station.water.flight.all(drop => drop.seen_from_outside(station.tick).length() < 10.0)
 }
+
+// ## What a seal promises
+
+// No puzzle allows more jets than this.
+type Jets = List<Nozzle> where 1 <= it.size <= 3
+type Basins = List<Tile> where it.size <= 4
+
+// Nobody stands anywhere, and the first jet always lights the lantern.
+fn empty_room(guests: Delegation, design: Design) -> Visit {
+  Visit { guests, rugs: [], lantern: Lantern { tile: design.nozzles[0].tile, height: 0.6 } }
+}
+
+// A guest could have stood on any tile that the run left dry. So this tries every rug at once.
+fn expect_seal_to_last(edit station: Station) {
+  var last_wet = List.filled(120, -1000)
+  while not station.has_passed() {
+    station.step()
+    if station.report().verdict() == :tank_empty { return }
+    expect station.tick < 12_000
+    for tile, depth in station.water.puddles {
+      if depth > 0 { last_wet[tile] = station.tick }
+    }
+  }
+
+  left_dry = List.filled_by(120, k => k).filter(tile => last_wet[tile] <= station.tick - 360)
+  for _ in 0..1500 {
+    station.step()
+    expect left_dry.all(tile => station.water.puddles[tile] == 0)
+    expect station.trial.progress == 360
+  }
+}
+
+test "after a seal, no water ever reaches a tile that the run left dry" (
+  nozzles: Jets,
+  basins: Basins,
+  guests: Delegation,
+) {
+  set_time_limit(2m)
+  design = Design { nozzles, basins }
+  var station = station_for([empty_room(guests, design)], design)
+  expect_seal_to_last(edit station)
+}
+
+fn jets(aims: List<(Tile, design.Lean, design.Speed)>) -> List<Nozzle> {
+  aims.map(((tile, lean, speed)) => Nozzle { tile, lean, speed })
+}
+
+test "nor does it from a basin that overflows, or a fountain that repeats every other cycle" {
+  set_time_limit(2m)
+  (guests, design) = each(
+    (
+      Delegation.earth,
+      Design { nozzles: jets([(8, 0, 60), (10, 0, 60), (12, 0, 60), (14, 0, 60)]), basins: [14] },
+    ),
+    (
+      Delegation.luna,
+      Design {
+        nozzles: jets([
+          (87, 19, 121), (116, -10, 105), (67, 50, 85), (8, -18, 44), (98, 26, 98), (107, 28, 37),
+          (108, 29, 93), (29, -35, 102), (13, 33, 96), (101, -53, 135), (26, 30, 139),
+        ]),
+        basins: [42, 3, 34, 73, 87],
+      },
+    ),
+  )
+  var station = station_for([empty_room(guests, design)], design)
+  expect_seal_to_last(edit station)
+  expect station.has_passed()
+}
+
+test "a jet that ran dry has to be whole again before a run can begin" {
+  nozzles = List.filled_by(8, k => Nozzle { tile: k * 15, lean: -70, speed: 38 })
+  var station = station_for([party(:luna, 7)], Design { nozzles })
+  while station.water.rim_tank > 0 { station.step() }
+  station.step()
+  expect station.steady_since == station.tick
+}

@@ -3,8 +3,9 @@
 // changed, so an edit means starting a new trial with no seals.
 import ./delegation { Delegation }
 import ./design { Design }
+import ./tide { Trend }
 
-// A run takes six seconds on the page.
+// A run takes six seconds on the page. Its last tick has to wait until the water is steady.
 pub const run_ticks = 360
 pub type Progress = Int where 0 <= it <= run_ticks
 
@@ -14,6 +15,7 @@ pub data Report {
   guests: Delegation,
   spin: Size,
   is_settled: Bool = false,
+  trend: Trend = :unknown,
   are_guests_dry: Bool = true,
   is_lantern_lit: Bool = false,
   has_water: Bool = true,
@@ -39,7 +41,7 @@ pub fn Report.verdict(self) -> Verdict {
   if @is_lantern_lit { :going_well } else { :lantern_dark }
 }
 
-// `progress` is how many ticks in a row have gone well for `guests`.
+// `progress` is how many ticks in a row have gone well for `guests`, up to the end of a run.
 pub type Trial {
   pub readonly design: Design,
   pub readonly sealed: Set<Delegation> = Set(),
@@ -55,16 +57,18 @@ pub fn Trial.new(design: Design) -> Trial {
 
 pub fn Trial.observe(edit self, report: Report) {
   spec so_far = if old @guests == report.guests { old @progress } else { 0 }
+  spec most = if report.trend == :steady { run_ticks } else { run_ticks - 1 }
 
   claim @design == old @design and @guests == report.guests
-  claim @progress == (if report.verdict() == :going_well { min(so_far + 1, run_ticks) } else { 0 })
+  claim @progress == (if report.verdict() == :going_well { min(so_far + 1, most) } else { 0 })
   claim every delegation: Delegation {
     @sealed.has(delegation)
       == ((old @sealed).has(delegation) or (delegation == report.guests and @progress == run_ticks))
   }
 
   if @guests != report.guests { (@guests, @progress) = (report.guests, 0) }
-  @progress = if report.verdict() == :going_well { min(@progress + 1, run_ticks) } else { 0 }
+  limit = if report.trend == :steady { run_ticks } else { run_ticks - 1 }
+  @progress = if report.verdict() == :going_well { min(@progress + 1, limit) } else { 0 }
   if @progress == run_ticks { _ = @sealed.add(report.guests) }
 }
 
@@ -77,7 +81,9 @@ spec fn is_dry_run(reports: [Report], end: Int, length: Int, guests: Delegation)
     reports[k].guests == guests
       and guests.is_at_home(reports[k].spin)
       and reports[k].are_guests_dry
+      and reports[k].is_settled
       and reports[k].is_lantern_lit
+      and reports[k].has_water
   }
 }
 
@@ -92,13 +98,16 @@ spec fn trial_after(design: Design, reports: [Report]) -> Trial {
   after_observing(trial_after(design, reports[..reports.size - 1]), last)
 }
 
-// Whatever is reported, and in whatever order, a seal means that there was a whole dry run.
+// Whatever is reported, and in whatever order, a seal means that there was a whole dry run, and
+// that the water was steady by the end of it.
 pub proof fn seals_come_only_from_dry_runs(design: Design, reports: [Report], guests: Delegation) {
   spec trial = trial_after(design, reports)
 
   claim if trial.guests == guests { is_dry_run(reports, reports.size, trial.progress, guests) }
   claim if trial.sealed.has(guests) {
-    any end in 0..=reports.size { is_dry_run(reports, end, run_ticks, guests) }
+    any end in 1..=reports.size {
+      is_dry_run(reports, end, 360, guests) and reports[end - 1].trend == :steady
+    }
   }
 
   if reports.size > 0 {

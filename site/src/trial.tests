@@ -1,5 +1,5 @@
 fn good(guests: Delegation) -> Report {
-  Report { guests, spin: guests.rate, is_settled: true, is_lantern_lit: true }
+  Report { guests, spin: guests.rate, is_settled: true, trend: :steady, is_lantern_lit: true }
 }
 
 fn Trial.observe_for(edit self, ticks: Int, report: Report) {
@@ -10,6 +10,14 @@ test "a seal takes 360 good ticks" {
   var trial = Trial.new(Design {})
   trial.observe_for(359, good(:mars))
   expect trial.sealed.is_empty()
+  trial.observe(good(:mars))
+  expect trial.sealed == Set.of([Delegation.mars])
+}
+
+test "a run can't end until the water is steady, and then needn't start again" {
+  var trial = Trial.new(Design {})
+  trial.observe_for(1000, Report { ..good(:mars), trend: each(Trend.unknown, :shifting) })
+  expect trial.sealed.is_empty() and trial.progress == 359
   trial.observe(good(:mars))
   expect trial.sealed == Set.of([Delegation.mars])
 }

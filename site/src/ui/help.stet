@@ -84,7 +84,7 @@ view Rules() {
       "Drag a nozzle or a basin along the floor, and drag a nozzle's handle to aim it. The dotted lines show where its water will go for each delegation, and the stripes under the floor show where they will stand. Scroll or pinch to zoom."
     </p>
     <p>
-      "A delegation gives its seal after six seconds at its own spin, with dry feet and with water running through its lantern. A design passes when it has every seal."
+      "A delegation gives its seal after six seconds at its own spin, with dry feet and with water running through its lantern. If a puddle is still spreading, it waits to see how far. A design passes when it has every seal."
     </p>
     <p>
       "Puddles spread until they drain or reach a basin. A basin can take three jets, and the hub can take any number. Water that is pumped to the hub speeds the wheel up, and guests put up with 2% either way."

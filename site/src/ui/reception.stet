@@ -3,18 +3,20 @@ import icons { Icon }
 import ../commissions
 import ../editor
 import ../game
+import ../tide { Trend }
 import ../trial { Verdict }
 import ../visit { Visit }
 import ./help { Help }
 
-table advice(verdict: Verdict) -> Str {
-  :settling     => "Umbrellas up, until the spin and the water settle."
-  :too_light    => "The guests feel too light. Pump more water to the hub."
-  :too_heavy    => "The guests feel too heavy. Let some water out of the hub."
-  :wet          => "A guest is getting wet!"
-  :tank_empty   => "The rim tank is empty. Too much water is in the air."
-  :lantern_dark => "Everyone is dry, but no water reaches their lantern."
-  :going_well   => "Dry feet, and a lit lantern."
+table advice(verdict: Verdict, trend: Trend) -> Str {
+  :settling     | _         => "Umbrellas up, until the spin and the water settle."
+  :too_light    | _         => "The guests feel too light. Pump more water to the hub."
+  :too_heavy    | _         => "The guests feel too heavy. Let some water out of the hub."
+  :wet          | _         => "A guest is getting wet!"
+  :tank_empty   | _         => "The rim tank is empty. Too much water is in the air."
+  :lantern_dark | _         => "Everyone is dry, but no water reaches their lantern."
+  :going_well   | :shifting => "Dry so far. The guests are waiting for the water to find its level."
+  :going_well   | _         => "Dry feet, and a lit lantern."
 }
 
 pub view Reception() {
@@ -83,10 +85,11 @@ view Invitation(visit: Visit) {
 
 view Status() {
   live verdict = game.world.station.report().verdict()
+  live trend = game.world.station.report().trend
   live seals = game.world.station.trial.sealed.size
   live has_passed = game.world.station.has_passed()
 
-  <p class="verdict is-{@verdict.name}" role="status">{advice(@verdict)}</p>
+  <p class="verdict is-{@verdict.name}" role="status">{advice(@verdict, @trend)}</p>
   <div class="outcome" class.passed={@has_passed}>
     if @has_passed {
       <strong>"This design has passed."</strong>
