@@ -45,6 +45,21 @@ test "after the house fountain, no sketch passes as it stands" {
   expect not after_every_visit(all[index], all[index].sketch).has_passed()
 }
 
+// The house fountain and "Turning back" both leave a spill on a rug as the spin changes.
+test "a solution keeps its seals, and its guests dry, however often they come back" {
+  set_time_limit(2m)
+  index = each(0..all.size)
+  var station = after_every_visit(all[index], solutions[index])
+  for visit in all[index].visits + all[index].visits.reversed() {
+    station.receive(visit.guests)
+    for tick in 0..1800 {
+      station.step()
+      expect station.has_passed() and station.verdict() is :settling | :going_well
+      if tick > 1000 { expect station.report().verdict() == :going_well }
+    }
+  }
+}
+
 // Each of these once passed, and then wet a guest with a puddle that was still spreading.
 test "a puddle that's on its way to a guest earns no seal" {
   var station =

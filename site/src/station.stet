@@ -8,7 +8,7 @@ import ./drop { Drop, Pose, Throw }
 import ./plumbing
 import ./spin { Momentum }
 import ./tide { Beat, Tide }
-import ./trial { Report, Trial }
+import ./trial { Report, Trial, Verdict }
 import ./visit { Landing, Visit }
 import ./water { HubLevel, Water }
 import ./wheel { Point, Tile }
@@ -172,6 +172,17 @@ pub fn Station.report(self) -> Report {
   }
 }
 
+// Changing the spin sweeps the jets across the floor. Guests who have given their seal allow that
+// spill a run's length to drain.
+pub fn Station.verdict(self) -> Verdict {
+  claim result == @report().verdict()
+    or (result == :settling and @trial.sealed.has(@visit.guests) and @report().trend == :unknown)
+
+  report = @report()
+  is_excused = @trial.sealed.has(@visit.guests) and report.trend == :unknown
+  if report.verdict() == :wet and is_excused { :settling } else { report.verdict() }
+}
+
 pub fn Station.has_passed(self) -> Bool {
   claim result == every visit in @commission.visits { @trial.sealed.has(visit.guests) }
 
@@ -202,6 +213,8 @@ pub fn Station.step(edit self) {
     or (@water.rim_tank > 0 and every drop in @water.flight {
       is_thrown_by(drop, @trial.design, @commission.momentum_for(@visit))
     })
+
+  claim @verdict() != :wet or not @trial.sealed.has(@visit.guests)
 
   // The water only counts as steady once it's back at a mark. Each mark shows where it really
   // stood, and none outlasts a change.

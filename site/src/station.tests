@@ -230,3 +230,26 @@ test "a jet that ran dry has to be whole again before a run can begin" {
   station.step()
   expect station.steady_since == station.tick
 }
+
+// A search found this, in one of some thousands of designs. Its puddle stops a tile short of the
+// rug when it grows from a dry floor, but not when it shrinks from what Trappist's visit left.
+test "guests who come back to a wetter floor take their seal back" {
+  set_time_limit(2m)
+  design = Design {
+    nozzles: jets([
+      (68, -20, 47), (69, -26, 66), (69, -10, 32), (64, 66, 78), (95, 23, 44), (63, 25, 36),
+    ]),
+    basins: [77],
+  }
+
+  visits = [Visit { ..empty_room(:mars, design), rugs: [87] }, empty_room(:trappist, design)]
+  var station = station_for(visits, design)
+  station.run(67)
+  station.receive(:trappist)
+  station.run(20)
+  expect station.trial.sealed.has(:mars)
+  station.receive(:mars)
+  station.run(90)
+  expect station.verdict() == :wet
+  expect station.report().trend == :steady and not station.trial.sealed.has(:mars)
+}

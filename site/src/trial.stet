@@ -58,18 +58,29 @@ pub fn Trial.new(design: Design) -> Trial {
 pub fn Trial.observe(edit self, report: Report) {
   spec so_far = if old @guests == report.guests { old @progress } else { 0 }
   spec most = if report.trend == :steady { run_ticks } else { run_ticks - 1 }
+  spec is_let_down = not report.are_guests_dry and report.trend != :unknown
 
   claim @design == old @design and @guests == report.guests
   claim @progress == (if report.verdict() == :going_well { min(so_far + 1, most) } else { 0 })
   claim every delegation: Delegation {
     @sealed.has(delegation)
-      == ((old @sealed).has(delegation) or (delegation == report.guests and @progress == run_ticks))
+      == if delegation == report.guests {
+        @progress == run_ticks or ((old @sealed).has(delegation) and not is_let_down)
+      } else {
+        (old @sealed).has(delegation)
+      }
   }
 
   if @guests != report.guests { (@guests, @progress) = (report.guests, 0) }
   limit = if report.trend == :steady { run_ticks } else { run_ticks - 1 }
   @progress = if report.verdict() == :going_well { min(@progress + 1, limit) } else { 0 }
   if @progress == run_ticks { _ = @sealed.add(report.guests) }
+
+  // A puddle can settle in more than one place, depending on what the last visit left. So
+  // guests who come back may be wet after all, and then they take their seal back.
+  if not report.are_guests_dry and report.trend != :unknown {
+    _ = @sealed.swap_remove(report.guests)
+  }
 }
 
 // ## What a seal stands for

@@ -40,6 +40,15 @@ test "one bad tick starts the run again" {
   expect trial.sealed.is_empty()
 }
 
+test "wet guests take their own seal back, but not for the spill from a change of spin" {
+  (trend, is_kept) = each((Trend.unknown, true), (Trend.shifting, false), (Trend.steady, false))
+  var trial = Trial.new(Design {})
+  trial.observe_for(360, good(:mars))
+  trial.observe_for(360, good(:earth))
+  trial.observe(Report { ..good(:mars), are_guests_dry: false, trend })
+  expect trial.sealed.has(:mars) == is_kept and trial.sealed.has(:earth)
+}
+
 test "one delegation's run doesn't count toward another's" {
   var trial = Trial.new(Design {})
   trial.observe_for(300, good(:mars))

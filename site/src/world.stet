@@ -13,6 +13,8 @@ pub type World {
   pub tour: Tour = Tour {},
   pub camera: Camera = Camera.new(),
 }
+  // The page never has to say both that a design has passed and that a guest is getting wet.
+  claim not (@station.has_passed() and @station.verdict() == :wet)
 
 // The fountain has been running for a while when the player walks in.
 const warm_up_ticks = 450

@@ -84,7 +84,7 @@ view Invitation(visit: Visit) {
 }
 
 view Status() {
-  live verdict = game.world.station.report().verdict()
+  live verdict = game.world.station.verdict()
   live trend = game.world.station.report().trend
   live seals = game.world.station.trial.sealed.size
   live has_passed = game.world.station.has_passed()
