@@ -70,6 +70,15 @@ test "a pause stops the water, and guests stay if they aren't received in turn" 
   expect tab.count(css(".sealed")) == 1 and tab.texts(css("#gravity")) == ["1.60 g"]
 }
 
+test "guests who are invited during a pause don't take over the last ones' run" {
+  tab = open_page()
+  wait(3s)
+  tab.click("Pause")
+  expect tab.attribute(css(".from-trappist .run"), "style") != "width: 0%;"
+  tab.click("Invite Kepler")
+  expect tab.attribute(css(".from-kepler .run"), "style") == "width: 0%;"
+}
+
 test "two tabs with different viewpoints count the same water in every place" {
   (still, roving) = (open_page(), open_page())
   for tab in [still, roving] { tab.click("Invite Kepler") }

@@ -119,12 +119,25 @@ pub fn Station.receive(edit self, guests: Delegation) {
   spec is_expected = any planned in old @commission.visits { planned.guests == guests }
 
   claim if is_expected { @visit.guests == guests } else { identical(self, old self) }
-  claim identical(@trial, old @trial)
-  claim if @visit.guests != old @visit.guests { @steady_since == @tick }
+  claim if @visit.guests == old @visit.guests {
+    identical(self, old self)
+  } else {
+    @steady_since == @tick
+      and @trial.progress == 0
+      and identical(@trial, trial.after_observing(old @trial, @report()))
+  }
+
+  claim @trial.design == old @trial.design
+  claim every delegation: Delegation {
+    @trial.sealed.has(delegation) == (old @trial.sealed).has(delegation)
+  }
 
   if guests == @visit.guests { return }
   visit = @commission.visits.first_where(planned => planned.guests == guests) else return
   (@visit, @steady_since, @lit_until) = (visit, @tick, 0)
+
+  // This ends the last guests' run at once, even if the world is paused.
+  @trial.observe(@report())
 }
 
 // ## What can be seen
