@@ -145,6 +145,10 @@ pub fn Station.receive(edit self, guests: Delegation) {
 pub fn Station.rate(self) -> Size { spin.rate_of(@momentum, @water.hub_tank) }
 
 pub fn Station.pose(self) -> Pose {
+  // The wheel turns at the spin that the gauge shows, which follows the water that's in the hub.
+  claim identical(result.spin, spin.in_radians(spin.rate_of(@momentum, @water.hub_tank)))
+  claim result.tick == @tick and identical(result.angle, @angle)
+
   Pose { tick: @tick, angle: @angle, spin: spin.in_radians(@rate()) }
 }
 
@@ -205,6 +209,14 @@ pub fn Station.has_passed(self) -> Bool {
 // ## Time passing
 
 pub fn Station.step(edit self) {
+  spec turned = (old @pose()).after(1)
+
+  claim @tick == old @tick + 1 and identical(@angle, turned.angle.floor_mod(tau))
+
+  // The lantern is lit only by a drop that passes through it, and no hit goes unrecorded.
+  claim @lit_until == if @is_lit_by(old @water.flight) { @tick + 40 } else { old @lit_until }
+  claim @has_recorded(old @water.flight) and @remembers(old @splashes)
+
   // The trial is told what is really there, and nothing else changes it.
   claim identical(@trial, trial.after_observing(old @trial, @report()))
 
@@ -266,11 +278,21 @@ fn Station.adjust_spin(edit self) {
 }
 
 fn Station.bring_drops_down(edit self) {
+  spec before = old @water.flight
+
+  claim @lit_until == if @is_lit_by(before) { @tick + 40 } else { old @lit_until }
+  claim @has_recorded(before) and @remembers(old @splashes)
+
   now = @tick
   @splashes.retain(splash => now - splash.tick < linger_ticks)
 
   (to_floor, lantern) = (wheel.turning(-@angle), @visit.lantern.center())
   for index in reverse 0..@water.flight.size {
+    invariant index <= @water.flight.size
+    invariant every k in 0..index { identical(@water.flight[k], before[k]) }
+    invariant @lit_until == if @is_lit_by(before[index..]) { @tick + 40 } else { old @lit_until }
+    invariant @has_recorded(before[index..]) and @remembers(old @splashes)
+
     at = @water.flight[index].seen_from_outside(now).rotate(to_floor)
     if (at - lantern).length() <= visit.lantern_radius { @lit_until = now + linger_ticks }
     landing = @visit.landing_at(at) else continue
@@ -302,5 +324,33 @@ fn fluttered(nozzle: Nozzle, beat: Beat) -> Throw {
     ..throw,
     lean: throw.lean + F64(random(seed) - 0.5) * 0.016,
     speed: throw.speed * (1.0 + F64(random(seed + 1) - 0.5) * 0.016),
+  }
+}
+
+// ## What the claims mean by a hit
+
+// Where a drop is now, as seen from the floor.
+spec fn Station.place_of(self, drop: Drop) -> Point {
+  wheel.turned(drop.seen_from_outside(@tick), -@angle)
+}
+
+// Whether one of these drops is within 60 cm of the lantern's middle.
+spec fn Station.is_lit_by(self, drops: [Drop]) -> Bool {
+  any drop in drops { (@place_of(drop) - @visit.lantern.center()).length() <= 0.6 }
+}
+
+// Whether there's a splash on whatever these drops have hit.
+spec fn Station.has_recorded(self, drops: [Drop]) -> Bool {
+  every drop in drops {
+    if @visit.landing_at(@place_of(drop)) is some(landing) {
+      any splash in @splashes { splash.landing == landing }
+    }
+  }
+}
+
+// Whether these splashes are still on record, apart from those that are 40 ticks old.
+spec fn Station.remembers(self, splashes: [Splash]) -> Bool {
+  every splash in splashes {
+    @tick - splash.tick >= 40 or any kept in @splashes { identical(kept, splash) }
   }
 }

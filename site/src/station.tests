@@ -133,6 +133,29 @@ test "pumping water to the hub speeds the wheel up, with no help from the thrust
   expect rate * 104 / 100 < station.rate() < rate * 105 / 100
 }
 
+// These were worked out from the chord that a drop crosses, and the angle that the floor turns.
+test "pumping changes how fast the wheel turns, and so where the water lands" {
+  (hub_percent, radians_a_second, tile) = each((0, 0.9508, 25), (50, 0.9905, 24), (100, 1.0335, 23))
+  usual = Design { nozzles: [Nozzle { tile: 10, speed: 110 }] }
+  var station = station_for([party(:earth, 60)], usual)
+  station.redesign(Design { ..usual, hub_percent: design.Percent(hub_percent) })
+  station.run(5)
+  start = station.angle
+  station.run(2)
+  expect wheel.angle_between(start, station.angle).is_near(radians_a_second, 0.0001)
+  on_target = station.splashes.count(splash => splash.landing == :floor(wheel.wrap(tile)))
+  expect on_target > 30
+}
+
+// The jet's top is 2.04 m above tile 12.
+test "a jet lights a lantern that it passes at 51 cm, and not one at 71 cm" {
+  (height, is_lit) = each((2.55, true), (2.75, false))
+  visit = Visit { guests: :earth, rugs: [60], lantern: Lantern { tile: 12, height } }
+  var station = station_for([visit], Design { nozzles: [upright], basins: [14] })
+  station.run(12)
+  expect station.is_lantern_lit() == is_lit and station.has_passed() == is_lit
+}
+
 test "slow jets can empty the rim tank, and then the display isn't working" {
   nozzles = List.filled_by(8, k => Nozzle { tile: k * 15, lean: -70, speed: 38 })
   var station = station_for([party(:luna, 7)], Design { nozzles })
