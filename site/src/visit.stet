@@ -29,6 +29,11 @@ pub fn Visit.host_bearing(self) -> F64 {
 
 // What a drop at this point has hit, or none if it's still in the air.
 pub fn Visit.landing_at(self, point: Point) -> Landing? {
+  // Nothing falls through the floor or lands on it early, and only a guest who is here can be hit.
+  claim if wheel.height_of(point) <= 0.0 { result is not none }
+  claim if result is some(:floor(_)) { wheel.height_of(point) <= 0.0 }
+  claim if result is some(:guest(rug)) { @rugs.has(rug) }
+
   height = wheel.height_of(point)
   if height >= wheel.floor_radius - wheel.hub_radius { return :hub }
   if height > @guests.height { return none }
@@ -44,9 +49,9 @@ pub fn Visit.landing_at(self, point: Point) -> Landing? {
 
 // Feet are wet if there's even one drop on the rug, or if the rug is in a basin.
 pub fn has_wet_feet(rug: Tile, water: Water, design: Design) -> Bool {
-  claim result == any step in -rug_reach..=rug_reach {
-    water.puddles[wheel.wrap(rug + step)] > 0
-      or design.basin_over(wheel.wrap(rug + step)) is not none
+  claim result == any step in -1..=1 {
+    water.puddles[(rug + step + 120) % 120] > 0
+      or design.basin_over((rug + step + 120) % 120) is not none
   }
 
   for step in -rug_reach..=rug_reach {

@@ -1,3 +1,5 @@
+import math { tau }
+import vectors { vec2 }
 import ./design { Nozzle }
 
 const earthlings = Visit {
@@ -16,6 +18,30 @@ test "a drop can hit the floor, the hub, or a guest from head to toe" {
   expect earthlings.landing_at(above(30, 2.1)) is none
   expect earthlings.landing_at(above(30, 1.9)) == some(:guest(30))
   expect earthlings.landing_at(above(31, 0.5)) is none
+}
+
+// A guest is a box that is 90 cm wide. This leaves out the wheel's own geometry, so that it shares
+// no mistake with it, and says nothing of the centimeter on each side of the box's edge.
+test "a guest is hit just where their body is, wherever they stand" {
+  (guests, height) = each(
+    (Delegation.luna, 2.5),
+    (Delegation.mars, 1.9),
+    (Delegation.trappist, 2.1),
+    (Delegation.earth, 2.0),
+    (Delegation.kepler, 1.3),
+  )
+  for rug in 0..120 {
+    visit = Visit { ..earthlings, guests, rugs: [wheel.wrap(rug + 50), rug] }
+    angle = F64(rug) / 120.0 * tau
+    (down, across) = (vec2(-angle.sin(), angle.cos()), vec2(angle.cos(), angle.sin()))
+    for up in [0.05, height / 2.0, height - 0.03, height + 0.03] {
+      for aside in [-0.46, -0.44, 0.0, 0.44, 0.46] {
+        landing = visit.landing_at(down * (10.0 - up) + across * aside)
+        is_inside = aside.abs() < 0.45 and up < height
+        expect landing == (if is_inside { some(Landing.guest(rug)) } else { none })
+      }
+    }
+  }
 }
 
 test "one drop anywhere on a rug wets its guest's feet" {
