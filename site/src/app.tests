@@ -48,13 +48,13 @@ test "the house fountain passes after its fifth seal, and not before" {
   tab.click("Fast forward")
   expect becomes_true(30s, () => tab.count(css(".sealed")) == 4)
   expect tab.is_visible("Seals: 4 of 5. Any change to the design loses them.")
-  expect not tab.is_visible("This design has passed.")
+  expect not tab.is_visible("This design has passed.") and ticked(tab).is_empty()
   expect becomes_true(10s, () => tab.count(css(".sealed")) == 5)
-  expect tab.is_visible("This design has passed.")
+  expect tab.is_visible("This design has passed.") and ticked(tab) == ["1. Open house ✓"]
   tab.click("Next commission")
   expect tab.texts(css(".invitation strong")) == ["Earth"]
   expect verdict(tab) == "A guest is getting wet!"
-  expect ledger(tab)[4] > 50
+  expect ledger(tab)[4] > 50 and ticked(tab) == ["1. Open house ✓"]
 }
 
 test "a pause stops the water, and guests stay if they aren't received in turn" {

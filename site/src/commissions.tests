@@ -80,6 +80,11 @@ test "tired thrusters can't earn a seal without the pump" {
   expect station.trial.sealed.is_empty() and station.report().verdict() == :too_light
 }
 
+// Designs and ticks are saved by title.
+test "no two commissions have the same title" {
+  expect Set.of(all.map(commission => commission.title)).size == all.size
+}
+
 // A seal is a delegation's, so one that came twice would only be tried once.
 test "no delegation comes twice to a commission" {
   visits = all[each(0..all.size)].visits

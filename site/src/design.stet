@@ -45,7 +45,10 @@ pub fn Nozzle.throw(self) -> Throw {
 pub fn Design.hub_level(self) -> HubLevel { @hub_percent * water.hub_capacity / 100 }
 
 pub fn Design.basin_over(self, tile: Tile) -> BasinSlot? {
-  claim (result is not none) == any middle in @basins { any step in -3..=3 { (middle + step - tile) % 120 == 0 } }
+  claim (result is not none) == any middle in @basins {
+    any step in -3..=3 { (middle + step - tile) % 120 == 0 }
+  }
+
   claim if result is some(slot) { wheel.steps_between(@basins[slot], tile) <= 3 }
 
   try @basins.find_where(middle => wheel.steps_between(middle, tile) <= basin_reach)

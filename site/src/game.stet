@@ -15,7 +15,7 @@ pub table Pace | ticks: Int {
   fast         | 4
 }
 
-live saved = storage.slot("portfolio", Portfolio {})
+live saved = storage.slot("portfolio", Portfolio.new())
 pub live honors = @saved.value.honors
 
 pub var chosen = @saved.value.open_index()
@@ -45,8 +45,8 @@ pub fn save_design() {
 task record_pass {
   run while @world.station.has_passed()
 
-  title = @world.station.commission.title
-  @saved.change(it => it.honor(title))
+  station = @world.station
+  @saved.change(it => it.honor(station))
 }
 
 // The page calls this 60 times a second. The camera keeps its own pace.

@@ -3,10 +3,18 @@ import json { Json }
 import ./commission { Commission }
 import ./commissions
 import ./design { Design }
+import ./station { Station }
 
 // Commissions are named by their titles. `honors` has those that some design has passed.
-pub data Portfolio { open: Text = "", designs: Map<Text, Design> = Map(), honors: List<Text> = [] }
+pub type Portfolio {
+  pub open: Text = "",
+  pub designs: Map<Text, Design> = Map(),
+  pub readonly honors: List<Text> = [],
+}
+
 pub Portfolio is Json
+
+pub fn Portfolio.new() -> Portfolio { Portfolio {} }
 
 pub fn Portfolio.open_index(self) -> Int {
   commissions.all.find_where(commission => commission.title == @open) else 0
@@ -20,6 +28,17 @@ pub fn Portfolio.design_for(self, commission: Commission) -> Design {
   commission.sketch
 }
 
-pub fn Portfolio.honor(edit self, title: Str) {
-  if not @honors.has(title) { @honors.push(title) }
+// Ticks the station's commission if it has every seal. Nothing else can tick one.
+pub fn Portfolio.honor(edit self, station: Station) {
+  spec has_every_seal = every visit in station.commission.visits {
+    station.trial.sealed.has(visit.guests)
+  }
+
+  claim every other: Text {
+    @honors.has(other)
+      == ((old @honors).has(other) or (other == station.commission.title and has_every_seal))
+  }
+
+  title = station.commission.title
+  if station.has_passed() and not @honors.has(title) { @honors.push(title) }
 }
