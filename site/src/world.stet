@@ -33,6 +33,8 @@ pub fn World.step(edit self) {
 
 // The camera moves once for each 60th of a second, however many `ticks` the station took in it.
 pub fn World.move_camera(edit self, ticks: Int) {
+  claim identical(self, World { ..old self, camera: @camera })
+
   @camera.step(@station.pose().spin * F64(ticks), @station.visit.host_bearing())
 }
 
@@ -48,17 +50,18 @@ pub fn World.start_over(edit self, commission: Commission, design: Design) {
 
 // ## The viewpoint changes nothing
 
-// A tick does the same to the station, down to the last drop, whichever camera is watching.
+// A tick does the same to the station, down to the last drop, whichever camera is watching. That
+// goes for the tour and the mood too, so no difference can wait there for a later tick.
 pub proof fn viewpoints_change_nothing(world: World, mine: Camera, yours: Camera) {
-  claim if step_through(world, mine) is some(my_station)
-      and step_through(world, yours) is some(your_station) {
-    identical(my_station, your_station)
+  claim if step_through(world, mine) is some(my_world)
+      and step_through(world, yours) is some(your_world) {
+    identical(my_world, World { ..your_world, camera: my_world.camera })
   }
 }
 
-fn step_through(world: World, camera: Camera) -> Station? {
+fn step_through(world: World, camera: Camera) -> World? {
   var watched = World { ..world, camera }
   watched.move_camera(1)
   watched.step()
-  watched.station
+  watched
 }
