@@ -49,6 +49,12 @@ pub type Station {
   // here, so a seal can't be earned with any others.
   claim any planned in @commission.visits { identical(planned, @visit) }
   claim every method { identical(@commission, old @commission) }
+  // Seals come only from telling the trial what is really there.
+  claim every pub method {
+    identical(@trial, old @trial)
+      or (@trial.sealed.is_empty() and @trial.progress == 0)
+      or identical(@trial, trial.after_observing(old @trial, @report()))
+  }
   // All the water that has been thrown since the last change is this design's, at these guests'
   // spin. So whatever changes either one has to move `steady_since`.
   claim every drop in @water.flight {
@@ -174,7 +180,6 @@ pub fn Station.report(self) -> Report {
   claim result.is_settled
     == (@tick > @steady_since + 90
       and every drop in @water.flight { drop.launched_at > @steady_since + 90 })
-
   claim result.trend == (if result.is_settled { @tide.trend } else { :unknown })
 
   is_settled = @is_settled()
@@ -239,6 +244,7 @@ pub fn Station.step(edit self) {
       is_thrown_by(drop, @trial.design, @commission.momentum_for(@visit))
     })
 
+  // Guests who are getting wet have no seal on this design.
   claim @verdict() != :wet or not @trial.sealed.has(@visit.guests)
 
   // The water only counts as steady once it's back at a mark. Each mark shows where it really
