@@ -160,6 +160,15 @@ test "pieces are added up to the commission's limit, set by sliders, and removed
   expect tab.texts(css(".spare")) == ["0", "0"]
 }
 
+test "undo can't bring one commission's design into another" {
+  tab = open_page()
+  tab.press("n")
+  expect not tab.is_disabled("Undo")
+  tab.type("Commission", "2. Wide of the mark")
+  tab.press("ctrl+z")
+  expect tab.is_disabled("Undo") and tab.texts(css(".spare")) == ["0", "0"]
+}
+
 test "pumping water to the hub makes everyone heavier" {
   tab = open_page()
   tab.type("Commission", "2. Wide of the mark")
@@ -232,6 +241,23 @@ test "the guests wait for a spreading puddle, and give no seal when it reaches o
   wait(20s)
   expect tab.is_visible("Seals: 0 of 1. Any change to the design loses them.")
   expect ticked(tab).is_empty()
+}
+
+// On the way to Kepler's spin, this jet leaves a spill that reaches one of their rugs.
+test "the spill from a change of spin is only called wet until the design has passed" {
+  set_time_limit(2m)
+  saved = `{"open":"Turning back","designs":{"Turning back":{"basins":[116],"nozzles":`
+    + `[{"tile":5,"lean":-48,"speed":68}]}}}`
+  tab = open_page()
+  tab.store(:local, "portfolio", saved)
+  tab.reload()
+  tab.click("Fast forward")
+  expect becomes_true(10s, () => verdict(tab) == "A guest is getting wet!")
+  expect becomes_true(10s, () => tab.is_visible("This design has passed."))
+  for _ in 0..150 {
+    wait(100ms)
+    expect tab.is_visible("This design has passed.") and verdict(tab) != "A guest is getting wet!"
+  }
 }
 
 fn ticked(tab: BrowserTab) -> List<Text> {

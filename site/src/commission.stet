@@ -41,6 +41,8 @@ pub fn Commission.allows(self, design: Design) -> Bool {
 // Adds a piece as near to the bottom of the wheel as it can, clear of the rugs and the other
 // pieces. Returns none if the commission has no more of that kind.
 pub fn Commission.add(self, kind: Kind, edit design: Design) -> Piece? {
+  claim if @allows(old design) { @allows(design) }
+
   if @spare(kind, design) <= 0 { return none }
   taken = @visits.flat_map(visit => visit.rugs) + design.tiles_of(:nozzle) + design.basins
   clearance = if kind == :basin { 5 } else { 4 }
@@ -61,5 +63,7 @@ pub fn Commission.add(self, kind: Kind, edit design: Design) -> Piece? {
 }
 
 pub fn Commission.momentum_for(self, visit: Visit) -> Momentum {
+  claim spin.rate_of(result, 1200) == visit.guests.rate * @thrust / 100
+
   spin.momentum_for(visit.guests.rate * @thrust / 100)
 }

@@ -65,8 +65,20 @@ pub fn invite(guests: Delegation) { @world.invite(guests) }
 
 pub fn set_touring(is_on: Bool) { @world.tour.is_on = is_on }
 
-pub fn look_from(viewpoint: Viewpoint) { @world.camera.look_from(viewpoint) }
+pub fn look_from(viewpoint: Viewpoint) {
+  claim identical(@world.station, old @world.station)
 
-pub fn hold_camera() { @world.camera.hold_on() }
+  @world.camera.look_from(viewpoint)
+}
 
-pub fn move_camera(motion: gestures.Motion, canvas: Point) { @world.camera.follow(motion, canvas) }
+pub fn hold_camera() {
+  claim identical(@world.station, old @world.station)
+
+  @world.camera.hold_on()
+}
+
+pub fn move_camera(motion: gestures.Motion, canvas: Point) {
+  claim identical(@world.station, old @world.station)
+
+  @world.camera.follow(motion, canvas)
+}

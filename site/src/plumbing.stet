@@ -45,6 +45,10 @@ fn place_at(tile: Tile, water: Water, design: Design) -> Place {
 pub fn place_for(landing: Landing, water: Water, design: Design) -> Place {
   claim water.room_in(result) > 0
   claim if landing is :floor(tile) and design.basin_over(tile) is none { result == :puddle(tile) }
+  claim if landing is :guest(rug) and design.basin_over(rug) is none { result == :puddle(rug) }
+  claim if landing == :hub {
+    result == (if water.hub_tank < 2400 { :hub_tank } else { :rim_tank })
+  }
 
   match landing {
     :hub => if water.room_in(:hub_tank) > 0 { :hub_tank } else { :rim_tank }

@@ -333,6 +333,12 @@ fn fluttered(nozzle: Nozzle, beat: Beat) -> Throw {
   }
 }
 
+// So once the first 90 ticks' drops have come down, a jet has been everywhere that it will go.
+pub proof fn flutter_repeats(nozzle: Nozzle, early: Beat, late: Beat) {
+  require late == early + 90
+  claim identical(fluttered(nozzle, early), fluttered(nozzle, late))
+}
+
 // ## What the claims mean by a hit
 
 // Where a drop is now, as seen from the floor.
