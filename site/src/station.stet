@@ -294,7 +294,6 @@ fn Station.bring_drops_down(edit self) {
 
   (to_floor, lantern) = (wheel.turning(-@angle), @visit.lantern.center())
   for index in reverse 0..@water.flight.size {
-    invariant index <= @water.flight.size
     invariant every k in 0..index { identical(@water.flight[k], before[k]) }
     invariant @lit_until == if @is_lit_by(before[index..]) { @tick + 40 } else { old @lit_until }
     invariant @has_recorded(before[index..]) and @remembers(old @splashes)
