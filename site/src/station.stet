@@ -49,6 +49,8 @@ pub type Station {
   // here, so a seal can't be earned with any others.
   claim any planned in @commission.visits { identical(planned, @visit) }
   claim every method { identical(@commission, old @commission) }
+  // No light from before a change lasts into a run.
+  claim @tick >= 0 and @lit_until <= @tick + 40
   // Seals come only from telling the trial what is really there.
   claim every pub method {
     identical(@trial, old @trial)
