@@ -235,7 +235,7 @@ test "the guests wait for a spreading puddle, and give no seal when it reaches o
   tab.store(:local, "portfolio", saved_with(`[{"tile":104,"lean":1,"speed":140}]`, basins: "[]"))
   tab.reload()
   wait(3s)
-  expect verdict(tab) == "Dry so far. The guests are waiting for the water to find its level."
+  expect verdict(tab) == "Dry so far, but the water has yet to find its level."
   expect tab.count(css(".sealed")) == 0
   expect becomes_true(5s, () => verdict(tab) == "A guest is getting wet!")
   wait(20s)

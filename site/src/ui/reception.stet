@@ -15,7 +15,7 @@ table advice(verdict: Verdict, trend: Trend) -> Str {
   :wet          | _         => "A guest is getting wet!"
   :tank_empty   | _         => "The rim tank is empty. Too much water is in the air."
   :lantern_dark | _         => "Everyone is dry, but no water reaches their lantern."
-  :going_well   | :shifting => "Dry so far. The guests are waiting for the water to find its level."
+  :going_well   | :shifting => "Dry so far, but the water has yet to find its level."
   :going_well   | _         => "Dry feet, and a lit lantern."
 }
 
