@@ -230,6 +230,37 @@ test "a reload keeps the design and the commission's tick, but the seal has to b
   expect tab.count(css(".sealed")) == 0
 }
 
+test "two tabs on one commission build on each other's work, and neither can undo the other's" {
+  first = open_page()
+  first.type("Commission", "7. State banquet")
+  second = open_page()
+  second.click("Add a basin")
+  first.click("Add a nozzle")
+  first.click("Add a nozzle")
+  expect second.texts(css(".spare")) == ["0", "3"] and second.is_disabled("Undo")
+  second.click("Add a basin")
+  first.reload()
+  expect first.texts(css(".spare")) == ["0", "2"]
+}
+
+// A slider that's gone never says that it was let go.
+test "a change is kept, and can be undone, if its slider goes in the middle of the drag" {
+  set_time_limit(2m)
+  key = each("escape", "s")
+  tab = open_page()
+  tab.type("Commission", "2. Wide of the mark")
+  slider = tab.bounding_box("Speed")
+  tab.point_at("Speed", slider.width / 2.0, slider.height / 2.0)
+  tab.pointer_down()
+  expect readings(tab)[2] == "8.0 m/s"
+  tab.press(key)
+  tab.pointer_up()
+  expect not tab.is_disabled("Undo")
+  tab.reload()
+  tab.press("s")
+  expect readings(tab)[2] == "8.0 m/s"
+}
+
 test "the guests wait for a spreading puddle, and give no seal when it reaches one of them" {
   tab = open_page()
   tab.store(:local, "portfolio", saved_with(`[{"tile":104,"lean":1,"speed":140}]`, basins: "[]"))
