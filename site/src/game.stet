@@ -23,6 +23,10 @@ pub var chosen = @saved.value.open_index()
 pub var world =
   World.new(commissions.all[@chosen], @saved.value.design_for(commissions.all[@chosen]))
 
+// The design on the screen is the one that a reload would bring back. Otherwise it could be lost,
+// or be saved over newer work.
+tested claim @world.station.trial.design == @saved.value.design_for(@world.station.commission)
+
 // From the floor the whole sky goes round, so it starts still for anyone who has asked for that.
 pub var pace = if Window.matches_media("(prefers-reduced-motion: reduce)") {
   Pace.paused
