@@ -243,6 +243,30 @@ test "two tabs on one commission build on each other's work, and neither can und
   expect first.texts(css(".spare")) == ["0", "2"]
 }
 
+test "another tab's work on another commission leaves this one's undo and selection alone" {
+  (first, second) = (open_page(), open_page())
+  first.click("Add a nozzle")
+  second.type("Commission", "7. State banquet")
+  second.click("Add a basin")
+  expect first.is_visible("Nozzle 10") and not first.is_disabled("Undo")
+}
+
+test "a browser that can't save keeps the work on the screen, and saves it once it can" {
+  tab = open_page()
+  tab.set_storage_full(true)
+  tab.press("n")
+  tab.type("Commission", "7. State banquet")
+  tab.click("Add a basin")
+  tab.type("Commission", "1. Open house")
+  expect tab.texts(css(".spare")) == ["2", "0"]
+  tab.set_storage_full(false)
+  tab.click("Add a nozzle")
+  tab.reload()
+  expect tab.texts(css(".spare")) == ["1", "0"]
+  tab.type("Commission", "7. State banquet")
+  expect tab.texts(css(".spare")) == ["2", "3"]
+}
+
 // A slider that's gone never says that it was let go.
 test "a change is kept, and can be undone, if its slider goes in the middle of the drag" {
   set_time_limit(2m)

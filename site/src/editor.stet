@@ -14,18 +14,27 @@ pub live design = game.world.station.trial.design
 pub live commission = game.world.station.commission
 
 pub fn open(index: Int) {
-  finish()
   game.open(index)
-  @history.clear()
+  forget_edits()
   @selected = @design.pieces().first()
 }
 
-pub fn select(piece: Piece?) { @selected = piece }
+// Call this when the design has been replaced by one that wasn't made here.
+pub fn forget_edits() {
+  @history.clear()
+  (@selected, @before_drag) = (none, none)
+}
+
+// This ends any drag, since the last piece's sliders may go without saying that they were let go.
+pub fn select(piece: Piece?) {
+  finish()
+  @selected = piece
+}
 
 pub fn select_next() {
   pieces = @design.pieces()
   next = (@selected.map(piece => pieces.find(piece) else 0) else -1) + 1
-  @selected = pieces.get(next) else pieces.first()
+  select(pieces.get(next) else pieces.first())
 }
 
 // Makes a change that may be one of many in a drag. Call `finish` after the last.
@@ -38,9 +47,7 @@ pub fn adjust(make_change: fn(edit Design)) {
 
 pub fn finish() {
   before = @before_drag.take() else return
-  if before == @design { return }
-  @history.record(before)
-  game.save_design()
+  if before != @design { @history.record(before) }
 }
 
 fn change(make_change: fn(edit Design)) {
@@ -80,6 +87,5 @@ pub fn redo() {
 
 fn restore(version: Design) {
   game.redesign(version)
-  game.save_design()
   if @selected is some(piece) and not version.pieces().has(piece) { @selected = none }
 }

@@ -5,6 +5,7 @@ import ./camera { Viewpoint }
 import ./commissions
 import ./delegation { Delegation }
 import ./design { Design }
+import ./editor
 import ./portfolio { Portfolio }
 import ./wheel { Point }
 import ./world { World }
@@ -15,7 +16,7 @@ pub table Pace | ticks: Int {
   fast         | 4
 }
 
-live saved = storage.slot("portfolio", Portfolio.new())
+live saved = storage.slot("portfolio", Portfolio.new(), on.outside_change: catch_up())
 pub live honors = @saved.value.honors
 
 pub var chosen = @saved.value.open_index()
@@ -41,9 +42,20 @@ pub fn open(index: Int) {
   @saved.change(it => it.open = commission.title)
 }
 
-pub fn save_design() {
-  (title, design) = (@world.station.commission.title, @world.station.trial.design)
-  @saved.change(it => it.designs[title] = design)
+// Every change is saved at once, even in the middle of a drag, whose end may never be heard.
+pub fn redesign(design: Design) {
+  if design == @world.station.trial.design { return }
+  @world.redesign(design)
+  title = @world.station.commission.title
+  @saved.change(it => it.designs[title] = copy design)
+}
+
+// Takes up whatever another tab has made of this commission.
+fn catch_up() {
+  design = @saved.value.design_for(@world.station.commission)
+  if design == @world.station.trial.design { return }
+  @world.redesign(design)
+  editor.forget_edits()
 }
 
 task record_pass {
@@ -62,8 +74,6 @@ pub fn tick() {
 pub fn toggle_pace(pace: Pace) {
   @pace = if @pace == pace { :usual } else { pace }
 }
-
-pub fn redesign(design: Design) { @world.redesign(design) }
 
 pub fn invite(guests: Delegation) { @world.invite(guests) }
 
