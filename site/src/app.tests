@@ -336,6 +336,20 @@ test "a saved design that breaks the rules is set aside" {
   expect tab.texts(css(".spare"))[0] == (if guests == "Earth" { "0" } else { "3" })
 }
 
+test "one saved design that can't be read doesn't take the others or the ticks with it" {
+  saved = `{"open":"Two homes","honors":["Open house"],"designs":`
+    + `{"Two homes":{"basins":[1,20]},"Dry season":{"hub_percent":101}}}`
+  tab = open_page()
+  tab.store(:local, "portfolio", saved)
+  tab.reload()
+  expect ticked(tab) == ["1. Open house ✓"] and tab.texts(css(".spare")) == ["1", "0"]
+  tab.type("Commission", "6. Dry season")
+  tab.reload()
+  expect ticked(tab) == ["1. Open house ✓"] and readings(tab) == ["50% full"]
+  tab.type("Commission", "3. Two homes")
+  expect tab.texts(css(".spare")) == ["1", "0"]
+}
+
 test "the page starts paused for someone who has asked for less motion" {
   set_time_limit(2m)
   tab = open_blank_tab()
