@@ -16,6 +16,8 @@ pub Portfolio is Json
 
 pub fn Portfolio.new() -> Portfolio { Portfolio {} }
 
+pub fn from_text(text: Str) -> Portfolio? { json.try_decode<Portfolio>(text) }
+
 pub fn Portfolio.open_index(self) -> Int {
   commissions.all.find_where(commission => commission.title == @open) else 0
 }
