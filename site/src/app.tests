@@ -328,12 +328,13 @@ fn saved_with(nozzles: Str, basins: Str = "[9]") -> Text {
 }
 
 test "a saved design that breaks the rules is set aside" {
-  (nozzles, guests) = each((`[{"tile":1},{"tile":5}]`, "Earth"), (`[{"tile":500}]`, "Trappist"))
+  nozzles = each(`[{"tile":1},{"tile":5}]`, `[{"tile":500}]`)
   tab = open_page()
   tab.store(:local, "portfolio", saved_with(nozzles))
   tab.reload()
-  expect tab.texts(css(".invitation strong")).first() == guests
-  expect tab.texts(css(".spare"))[0] == (if guests == "Earth" { "0" } else { "3" })
+  tab.press("s")
+  expect tab.texts(css(".invitation strong")) == ["Earth"] and tab.texts(css(".spare"))[0] == "0"
+  expect readings(tab) == ["330°", "straight up", "13.5 m/s", "50% full"]
 }
 
 test "one saved design that can't be read doesn't take the others or the ticks with it" {
@@ -348,6 +349,7 @@ test "one saved design that can't be read doesn't take the others or the ticks w
   expect ticked(tab) == ["1. Open house ✓"] and readings(tab) == ["50% full"]
   tab.type("Commission", "3. Two homes")
   expect tab.texts(css(".spare")) == ["1", "0"]
+  expect tab.stored(:local, "portfolio.replaced") == saved
 }
 
 test "the page starts paused for someone who has asked for less motion" {

@@ -16,7 +16,20 @@ pub Portfolio is Json
 
 pub fn Portfolio.new() -> Portfolio { Portfolio {} }
 
-pub fn from_text(text: Str) -> Portfolio? { json.try_decode<Portfolio>(text) }
+// A design that can't be read is left out, so that it doesn't take the rest with it.
+pub fn from_text(text: Str) -> Portfolio? {
+  saved = json.parse(text) catch _ { return none }
+  var readable = saved.tree() catch _ { return none }
+  if saved.at("designs").as_object() is some(designs) {
+    for member in designs {
+      if json.try_decode<Design>(member.value.json()) is none {
+        _ = readable.remove_at(["designs", member.name])
+      }
+    }
+  }
+
+  json.try_decode<Portfolio>(readable.json())
+}
 
 pub fn Portfolio.open_index(self) -> Int {
   commissions.all.find_where(commission => commission.title == @open) else 0
