@@ -179,6 +179,21 @@ test "pumping water to the hub makes everyone heavier" {
   expect verdict(tab) == "The guests feel too heavy. Let some water out of the hub."
 }
 
+test "when a flood empties the rim tank, the page says that the water is on the floor" {
+  set_time_limit(2m)
+  tab = open_page()
+  for _ in 0..6 {
+    while not tab.is_visible("Basin 1") { tab.press("s") }
+    tab.press("backspace")
+  }
+
+  tab.click("Fast forward")
+  wait(15s)
+  [rim, _, _, flight, puddles, _] = ledger(tab) else panic("there are six rows")
+  expect rim == 0 and puddles > flight
+  expect verdict(tab) == "The rim tank is empty. Too much water is on the floor."
+}
+
 test "the keyboard can add, select, remove and undo, and opens the help" {
   tab = open_page()
   tab.press("n")
