@@ -3,6 +3,7 @@ import icons { Icon }
 import ../commissions
 import ../editor
 import ../game
+import ../station { Station }
 import ../tide { Trend }
 import ../trial { Verdict }
 import ../visit { Visit }
@@ -18,6 +19,8 @@ table advice(verdict: Verdict, trend: Trend) -> Str {
   :going_well   | :shifting => "Dry so far, but the water has yet to find its level."
   :going_well   | _         => "Dry feet, and a lit lantern."
 }
+
+fn advice_for(station: Station) -> Str { advice(station.verdict(), station.report().trend) }
 
 pub view Reception() {
   <aside class="panel reception" aria-label="Reception">
@@ -85,11 +88,10 @@ view Invitation(visit: Visit) {
 
 view Status() {
   live verdict = game.world.station.verdict()
-  live trend = game.world.station.report().trend
   live seals = game.world.station.trial.sealed.size
   live has_passed = game.world.station.has_passed()
 
-  <p class="verdict is-{@verdict.name}" role="status">{advice(@verdict, @trend)}</p>
+  <p class="verdict is-{@verdict.name}" role="status">{advice_for(game.world.station)}</p>
   <div class="outcome" class.passed={@has_passed}>
     if @has_passed {
       <strong>"This design has passed."</strong>

@@ -1,0 +1,18 @@
+import ../delegation { Delegation }
+import ../design { Design, Nozzle }
+
+// Twelve jets are more than the floor can drain, so they empty the tank unless they hit the hub.
+test "an empty rim tank is blamed on the place that has the most water" (
+  aim: Nozzle,
+  guests: Delegation,
+) {
+  set_time_limit(2m)
+  nozzles = List.filled_by(12, k => Nozzle { ..aim, tile: k * 10 })
+  var station = Station.new(commissions.all[0], Design { nozzles, hub_percent: 100 })
+  station.receive(guests)
+  while station.water.rim_tank > 0 and station.tick < 900 { station.step() }
+  if station.water.rim_tank > 0 { return }
+
+  (in_air, on_floor) = (station.water.flight.size, station.water.puddles.sum())
+  expect advice_for(station).contains(if on_floor > in_air { "floor" } else { "air" })
+}
