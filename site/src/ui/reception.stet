@@ -9,18 +9,22 @@ import ../trial { Verdict }
 import ../visit { Visit }
 import ./help { Help }
 
-table advice(verdict: Verdict, trend: Trend) -> Str {
-  :settling     | _         => "Umbrellas up, until the spin and the water settle."
-  :too_light    | _         => "The guests feel too light. Pump more water to the hub."
-  :too_heavy    | _         => "The guests feel too heavy. Let some water out of the hub."
-  :wet          | _         => "A guest is getting wet!"
-  :tank_empty   | _         => "The rim tank is empty. Too much water is in the air."
-  :lantern_dark | _         => "Everyone is dry, but no water reaches their lantern."
-  :going_well   | :shifting => "Dry so far, but the water has yet to find its level."
-  :going_well   | _         => "Dry feet, and a lit lantern."
+table advice(verdict: Verdict, trend: Trend, is_flood: Bool) -> Str {
+  :settling     | _         | _    => "Umbrellas up, until the spin and the water settle."
+  :too_light    | _         | _    => "The guests feel too light. Pump more water to the hub."
+  :too_heavy    | _         | _    => "The guests feel too heavy. Let some water out of the hub."
+  :wet          | _         | _    => "A guest is getting wet!"
+  :tank_empty   | _         | true => "The rim tank is empty. Too much water is on the floor."
+  :tank_empty   | _         | _    => "The rim tank is empty. Too much water is in the air."
+  :lantern_dark | _         | _    => "Everyone is dry, but no water reaches their lantern."
+  :going_well   | :shifting | _    => "Dry so far, but the water has yet to find its level."
+  :going_well   | _         | _    => "Dry feet, and a lit lantern."
 }
 
-fn advice_for(station: Station) -> Str { advice(station.verdict(), station.report().trend) }
+fn advice_for(station: Station) -> Str {
+  is_flood = station.water.puddles.sum() > station.water.flight.size
+  advice(station.verdict(), station.report().trend, is_flood)
+}
 
 pub view Reception() {
   <aside class="panel reception" aria-label="Reception">
