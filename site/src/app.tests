@@ -490,6 +490,17 @@ test "guests stand on their rugs by a lit lantern, and then make way for the nex
   expect shade_above(tab, 47.0, 6.3) == :white
 }
 
+test "guests who are invited during a pause are drawn, by a lantern that no water has lit yet" {
+  set_time_limit(5m)
+  tab = open_with_gpu()
+  tab.click("Pause")
+  tab.click("Invite Kepler")
+  skip_ahead(tab, 2s)
+  expect shade_above(tab, 15.0, 1.95) != :violet
+  expect shade_above(tab, 15.0, 0.85) == :gold
+  expect shade_above(tab, 47.0, 6.3) != :white
+}
+
 test "a puddle shows where a jet misses, and a selected nozzle shows its handle and forecasts" {
   set_time_limit(5m)
   tab = open_with_gpu()
