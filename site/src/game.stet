@@ -10,7 +10,7 @@ import ./portfolio { Portfolio }
 import ./wheel { Point }
 import ./world { World }
 
-pub table Pace | ticks: Int {
+pub table Pace | ticks: Size {
   paused       | 0
   usual        | 1
   fast         | 4
@@ -65,11 +65,8 @@ task record_pass {
   @saved.change(it => it.honor(station))
 }
 
-// The page calls this 60 times a second. The camera keeps its own pace.
-pub fn tick() {
-  for _ in 0..@pace.ticks { @world.step() }
-  @world.move_camera(@pace.ticks)
-}
+// The page calls this 60 times a second.
+pub fn tick() { @world.play(@pace.ticks) }
 
 pub fn toggle_pace(pace: Pace) {
   @pace = if @pace == pace { :usual } else { pace }

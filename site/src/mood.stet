@@ -16,6 +16,8 @@ pub data Mood {
 pub fn Mood.new(visit: Visit) -> Mood { Mood { leaving: visit, arriving: visit } }
 
 pub fn Mood.step(edit self, station: Station) {
+  claim @arriving.guests == station.visit.guests
+
   if station.visit != @arriving {
     (@leaving, @arriving, @changeover) = (@arriving, station.visit, 0)
   }

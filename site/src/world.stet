@@ -31,6 +31,16 @@ pub fn World.step(edit self) {
   @mood.step(@station)
 }
 
+// A 60th of a second on the page, in which the station takes this many ticks.
+pub fn World.play(edit self, ticks: Size) {
+  // At any pace, even in a pause, the guests who are being drawn in are the ones who are here.
+  claim @mood.arriving.guests == @station.visit.guests
+  claim if ticks == 0 { identical(@station, old @station) }
+
+  for _ in 0..ticks { @step() }
+  @move_camera(ticks)
+}
+
 // The camera moves once for each 60th of a second, however many `ticks` the station took in it.
 pub fn World.move_camera(edit self, ticks: Int) {
   claim identical(self, World { ..old self, camera: @camera })
