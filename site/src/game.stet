@@ -16,7 +16,13 @@ pub table Pace | ticks: Size {
   fast         | 4
 }
 
-live saved = storage.slot("portfolio", Portfolio.new(), from_text: portfolio.from_text, on.outside_change: catch_up())
+live saved = storage.slot(
+  "portfolio",
+  Portfolio.new(),
+  from_text: portfolio.from_text,
+  on.outside_change: catch_up(),
+)
+
 pub live honors = @saved.value.honors
 
 pub var chosen = @saved.value.open_index()

@@ -38,6 +38,9 @@ pub fn World.play(edit self, ticks: Size) {
   claim if ticks == 0 { identical(@station, old @station) }
 
   for _ in 0..ticks { @step() }
+
+  // A pause stops the water, but guests can still be invited.
+  if ticks == 0 { @mood.step(@station) }
   @move_camera(ticks)
 }
 
