@@ -7,6 +7,18 @@ test "a browser with no GPU is told so" {
   expect open_tab("/").is_visible("This page needs WebGPU.")
 }
 
+test "no panel covers that notice" {
+  set_time_limit(2m)
+  tab = open_page()
+  tab.resize(1280, 720)
+  notice = tab.bounding_box(css(".alert"))
+  for panel in tab.bounding_boxes(css(".panel")) {
+    expect panel.x + panel.width <= notice.x
+      or notice.x + notice.width <= panel.x
+      or notice.y + notice.height <= panel.y
+  }
+}
+
 // ## The panels
 
 fn open_page() -> BrowserTab {
