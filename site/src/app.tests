@@ -7,15 +7,24 @@ test "a browser with no GPU is told so" {
   expect open_tab("/").is_visible("This page needs WebGPU.")
 }
 
-test "no panel covers that notice" {
+// These are on each side of every size at which the layout changes.
+const windows: List<(Int, Int)> = [
+  (320, 640), (600, 900), (601, 900), (1000, 700), (1001, 700), (1249, 720), (1250, 720),
+  (1280, 720), (1280, 801), (2560, 1080),
+]
+
+test "no panel covers that notice, in a window of any size" {
   set_time_limit(2m)
   tab = open_page()
-  tab.resize(1280, 720)
-  notice = tab.bounding_box(css(".alert"))
-  for panel in tab.bounding_boxes(css(".panel")) {
-    expect panel.x + panel.width <= notice.x
-      or notice.x + notice.width <= panel.x
-      or notice.y + notice.height <= panel.y
+  for (width, height) in windows {
+    tab.resize(width, height)
+    notice = tab.bounding_box(css(".alert"))
+    expect 0.0 <= notice.x and notice.x + notice.width <= F64(width)
+    for panel in tab.bounding_boxes(css(".panel")) {
+      expect panel.x + panel.width <= notice.x
+        or notice.x + notice.width <= panel.x
+        or notice.y + notice.height <= panel.y
+    }
   }
 }
 
