@@ -31,7 +31,7 @@ html, body, .embassy { background: var(--night); }
 
 .stage { grid-area: stage; position: relative; }
 .stage canvas { position: absolute; inset: 0; width: 100%; height: 100%; max-width: none; touch-action: none; }
-.stage .alert { position: absolute; inset: 40% 15% auto; }
+.stage .alert { position: absolute; inset: 40% 0 auto; width: fit-content; margin-inline: auto; }
 .reception { grid-area: reception; }
 .workshop { grid-area: workshop; }
 
