@@ -233,6 +233,26 @@ test "the keyboard can add, select, remove and undo, and opens the help" {
   expect not tab.is_visible("Select the next piece")
 }
 
+// Whether the pointer finds a piece where this place is drawn when the whole wheel is in view.
+fn has_piece_at(tab: BrowserTab, tile: F64, height: F64) -> Bool {
+  point_above(tab, tile, height)
+  tab.count(css(".can-grab")) == 1
+}
+
+test "the keyboard can zoom in, pan, and zoom out again" {
+  set_time_limit(2m)
+  tab = open_page()
+  expect has_piece_at(tab, 0.0, -0.2)
+  for _ in 0..12 { tab.press_in(css("canvas"), "=") }
+  expect not has_piece_at(tab, 0.0, -0.2) and not has_piece_at(tab, 0.0, 10.0)
+
+  // At five times the size, each step is 48 cm. So this brings the lowest basin to the middle.
+  for _ in 0..21 { tab.press("down") }
+  expect has_piece_at(tab, 0.0, 9.9)
+  tab.press("0")
+  expect has_piece_at(tab, 0.0, -0.2) and not has_piece_at(tab, 0.0, 10.0)
+}
+
 test "the page fits a phone" {
   set_time_limit(2m)
   tab = open_page()
