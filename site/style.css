@@ -31,6 +31,7 @@ html, body, .embassy { background: var(--night); }
 
 .stage { grid-area: stage; position: relative; }
 .stage canvas { position: absolute; inset: 0; width: 100%; height: 100%; max-width: none; touch-action: none; }
+.stage canvas:focus-visible { outline-offset: -3px; }
 .stage .alert { position: absolute; inset: 40% 0 auto; width: fit-content; margin-inline: auto; }
 .reception { grid-area: reception; }
 .workshop { grid-area: workshop; }

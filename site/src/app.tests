@@ -243,12 +243,12 @@ test "the keyboard can zoom in, pan, and zoom out again" {
   set_time_limit(2m)
   tab = open_page()
   expect has_piece_at(tab, 0.0, -0.2)
-  for _ in 0..12 { tab.press_in(css("canvas"), "=") }
+  for _ in 0..2 { tab.press_in(css("canvas"), "=") }
   expect not has_piece_at(tab, 0.0, -0.2) and not has_piece_at(tab, 0.0, 10.0)
 
-  // At five times the size, each step is 48 cm. So this brings the lowest basin to the middle.
-  for _ in 0..21 { tab.press("down") }
-  expect has_piece_at(tab, 0.0, 9.9)
+  // At four times the size, each step is 60 cm. So this brings the lowest basin to the middle.
+  for _ in 0..17 { tab.press("down") }
+  expect has_piece_at(tab, 0.0, 9.95)
   tab.press("0")
   expect has_piece_at(tab, 0.0, -0.2) and not has_piece_at(tab, 0.0, 10.0)
 }

@@ -81,7 +81,7 @@ view Rules() {
       "The embassy spins to give each delegation the gravity of home. A drop that leaves a nozzle flies straight, but the floor turns under it, so every spin gives a jet a different curve."
     </p>
     <p>
-      "Drag a nozzle or a basin along the floor, and drag a nozzle's handle to aim it. The dotted lines show where its water will go for each delegation, and the stripes under the floor show where they will stand. Scroll or pinch to zoom."
+      "Drag a nozzle or a basin along the floor, and drag a nozzle's handle to aim it. The dotted lines show where its water will go for each delegation, and the stripes under the floor show where they will stand. Scroll or pinch to zoom, or tab to the wheel and use +, -, 0 and the arrows."
     </p>
     <p>
       "A delegation gives its seal after six seconds at its own spin, with dry feet and with water running through its lantern. If a puddle is still spreading, it waits to see how far. A design passes when it has every seal."

@@ -63,13 +63,22 @@ fn release(event: PointerEvent) {
   }
 }
 
+// A key moves the view by a share of its size, so any square will do for the canvas.
+fn press_key(event: KeyEvent) {
+  motion = gestures.key(event, 100.0, 100.0) else return
+  event.prevent_default()
+  game.move_camera(motion, vec2(100.0, 100.0))
+}
+
 pub view Stage(children: view()) {
   <div class="stage">
     <canvas
       role="img"
       aria-label="Fountains inside a spinning wheel. Drag a nozzle, its handle or a basin."
+      tabindex="0"
       class.can-grab={@is_over_piece}
       on.mount={@screen = element}
+      on.keydown={press_key(event)}
       on.pointerdown={press(event)}
       on.pointermove={move(event)}
       on.pointerup={release(event)}
