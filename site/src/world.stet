@@ -35,9 +35,16 @@ pub fn World.step(edit self) {
 pub fn World.play(edit self, ticks: Size) {
   // At any pace, even in a pause, the guests who are being drawn in are the ones who are here.
   claim @mood.arriving.guests == @station.visit.guests
+
+  // Only the pace says how far the station gets, so no viewpoint can hurry it or hold it back.
+  claim @station.tick == old @station.tick + ticks
   claim if ticks == 0 { identical(@station, old @station) }
 
-  for _ in 0..ticks { @step() }
+  for done in 0..ticks {
+    invariant @station.tick == old @station.tick + done
+
+    @step()
+  }
 
   // A pause stops the water, but guests can still be invited.
   if ticks == 0 { @mood.step(@station) }

@@ -7,8 +7,7 @@ test "every drop lands in the same place, whichever viewpoints are used" {
     roving.camera.look_from(viewpoint)
     for _ in 0..100 {
       still.step()
-      roving.step()
-      roving.move_camera(1)
+      roving.play(1)
     }
 
     expect roving.station.splashes.size > 100
