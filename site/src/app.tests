@@ -110,6 +110,67 @@ test "two tabs with different viewpoints count the same water in every place" {
   }
 }
 
+// ## The warning
+
+const wet_warning = "A guest is getting wet!"
+
+// From 10.7 to 10.9 m/s, this jet's puddle laps at a rug.
+fn start_lapping(tab: BrowserTab, speed: Str) {
+  tab.type("Commission", "2. Wide of the mark")
+  tab.type("Speed", speed)
+}
+
+// The message after each of the next ticks.
+fn watch_verdict(tab: BrowserTab, ticks: Size) -> List<Text> {
+  tab.set_frame_rate(60)
+  var seen = List<Text>()
+  for _ in 0..ticks {
+    wait(1s / 60)
+    seen.push(verdict(tab))
+  }
+
+  seen
+}
+
+test "a puddle that laps at a rug keeps the warning up without a break" {
+  set_time_limit(2m)
+  tab = open_page()
+  start_lapping(tab, each("109", "108"))
+  wait(20s)
+  expect watch_verdict(tab, 600).count(message => message != wet_warning) == 0
+  expect tab.count(css(".verdict.is-wet")) == 1 and tab.count(css(".sealed")) == 0
+}
+
+test "a puddle that leaves the rug for two seconds in three is warned of once each time" {
+  set_time_limit(2m)
+  tab = open_page()
+  start_lapping(tab, "107")
+  wait(1m)
+  seen = watch_verdict(tab, 541)
+  expect Set.of(seen).size == 2
+  expect seen.has("Everyone is dry, but no water reaches their lantern.")
+
+  var warnings = 0
+  for k in 1..seen.size {
+    if seen[k] == wet_warning and seen[k - 1] != wet_warning { warnings += 1 }
+  }
+
+  expect warnings == 3
+  expect 3 * 110 <= seen.count(message => message == wet_warning) <= 3 * 130
+}
+
+test "a change to the design ends the warning at once, even in a pause" {
+  set_time_limit(2m)
+  tab = open_page()
+  start_lapping(tab, "109")
+  wait(20s)
+  tab.click("Pause")
+  wait(5s)
+  expect verdict(tab) == wet_warning
+  tab.type("Speed", "135")
+  expect verdict(tab) == "Umbrellas up, until the spin and the water settle."
+}
+
 // ## Editing
 
 fn point_above(tab: BrowserTab, tile: F64, height: F64) {
@@ -564,6 +625,22 @@ test "a puddle shows where a jet misses, and a selected nozzle shows its handle 
   skip_ahead(tab, 1s)
   expect shade_above(tab, 10.0, 2.72) != :white
   expect shade_above(tab, 22.6, 0.12) != :red
+}
+
+// Each lap of this puddle covers the rug for less than a third of a second.
+test "a guest is drawn wet between the laps of a puddle, until the warning ends" {
+  set_time_limit(5m)
+  tab = open_with_gpu()
+  start_lapping(tab, "107")
+  tab.set_gpu_drawing(false)
+  wait(25s)
+  expect becomes_true(3s, () => verdict(tab) != wet_warning)
+  expect becomes_true(3s, () => verdict(tab) == wet_warning)
+  skip_ahead(tab, 500ms)
+  expect shade_above(tab, 15.3, 2.9) == :red and shade_above(tab, 103.3, 2.9) != :red
+
+  skip_ahead(tab, 1.8s)
+  expect shade_above(tab, 15.3, 2.9) != :red and verdict(tab) != wet_warning
 }
 
 // Whether anything bright is in the air just spinward of where a jet comes down.
