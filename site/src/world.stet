@@ -6,6 +6,8 @@ import ./design { Design }
 import ./mood { Mood }
 import ./station { Station }
 import ./tour { Tour }
+import ./trial { Verdict }
+import ./wheel { Tile }
 
 pub type World {
   pub readonly station: Station,
@@ -24,6 +26,12 @@ pub fn World.new(commission: Commission, design: Design) -> World {
   for _ in 0..warm_up_ticks { station.step() }
   World { station, mood: Mood.new(station.visit) }
 }
+
+// What the page says of the visit.
+pub fn World.verdict(self) -> Verdict { @station.verdict() }
+
+// Whether the guest on this rug is drawn wet.
+pub fn World.looks_wet(self, rug: Tile) -> Bool { @station.is_wet(rug) }
 
 pub fn World.step(edit self) {
   @station.step()

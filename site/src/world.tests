@@ -1,4 +1,6 @@
 import ./commissions
+import ./design { Nozzle, Percent, Speed }
+import ./visit { Visit }
 
 test "every drop lands in the same place, whichever viewpoints are used" {
   var still = World.new(commissions.all[0], commissions.all[0].sketch)
@@ -13,4 +15,161 @@ test "every drop lands in the same place, whichever viewpoints are used" {
     expect roving.station.splashes.size > 100
     expect roving.station.splashes == still.station.splashes
   }
+}
+
+// ## The warning
+
+// What was really there at one tick.
+data Sight { verdict: Verdict, wet_rugs: List<Tile> }
+
+fn sight_of(station: Station) -> Sight {
+  Sight {
+    verdict: station.verdict(),
+    wet_rugs: station.visit.rugs.filter(rug => station.is_wet(rug)),
+  }
+}
+
+// The slow model looks back for a wet verdict that no whole dry second has followed. Such a second
+// runs from one dry tick to another that is 60 later.
+fn is_warning_due(sights: [Sight]) -> Bool {
+  var dry_ticks = 0
+  for sight in reverse sights {
+    if sight.verdict == :wet { return true }
+    dry_ticks = if sight.wet_rugs.is_empty() { dry_ticks + 1 } else { 0 }
+    if dry_ticks == 61 { return false }
+  }
+
+  false
+}
+
+// `sights` has every tick since the design, the guests or the commission last changed.
+fn expect_to_match(world: World, sights: [Sight]) {
+  now = world.station.verdict()
+  comes_first = now is :tank_empty | :too_light | :too_heavy | :settling
+  expect world.verdict() == (if is_warning_due(sights) and not comes_first { :wet } else { now })
+
+  last_second = sights[max(sights.size - 61, 0)..]
+  for rug in world.station.visit.rugs {
+    expect world.looks_wet(rug) == last_second.any(sight => sight.wet_rugs.has(rug))
+  }
+}
+
+type Wait = Int where 0 <= it <= 240
+type LappingSpeed = Int where 105 <= it <= 112
+
+type Step =
+  | play(Wait)
+  | pause(Wait)
+  | set_speed(LappingSpeed)
+  | pump(Percent)
+  | replace(Design)
+  | invite(Delegation)
+  | start_over
+
+type Steps = List<Step> where it.size <= 8
+
+// Takes these steps, and compares what is shown with the model after each one and each tick.
+fn follow(edit world: World, steps: [Step]) {
+  var sights: List<Sight> = [sight_of(world.station)]
+  for step in steps {
+    (design, guests) = (copy world.station.trial.design, world.station.visit.guests)
+    match step {
+      :play(ticks) => play_and_compare(edit world, edit sights, ticks)
+      :pause(frames) => for _ in 0..frames { world.play(0) }
+      :set_speed(speed) => world.redesign(lapping(speed))
+      :pump(hub_percent) => world.redesign(Design { ..design, hub_percent })
+      :replace(other) => world.redesign(other)
+      :invite(others) => world.invite(others)
+      :start_over => world.start_over(copy world.station.commission, design)
+    }
+
+    has_changed = world.station.trial.design != design or world.station.visit.guests != guests
+    if step == :start_over or (has_changed and step is not :play(_)) {
+      sights = [sight_of(world.station)]
+    }
+
+    expect_to_match(world, sights)
+  }
+}
+
+fn play_and_compare(edit world: World, edit sights: List<Sight>, ticks: Int) {
+  for _ in 0..ticks {
+    guests = world.station.visit.guests
+    world.play(1)
+    if world.station.visit.guests != guests { sights.clear() }
+    sights.push(sight_of(world.station))
+    expect_to_match(world, sights)
+  }
+}
+
+fn seconds(count: Size) -> List<Step> { List.filled(count, Step.play(60)) }
+
+// At Earth's spin, this jet's puddle ends at about tile 14.
+fn lapping(speed: Speed) -> Design {
+  Design { nozzles: [Nozzle { tile: 110, speed }], basins: [110] }
+}
+
+// Every delegation stands on the rugs of "Wide of the mark", and Earth comes first.
+fn open_to_all() -> Commission {
+  earthlings = commissions.all[1].visits[0]
+  others = Delegation.all.filter(guests => guests != :earth)
+  Commission {
+    ..commissions.all[1],
+    visits: [earthlings] + others.map(guests => Visit { ..earthlings, guests }),
+  }
+}
+
+test "whatever the player does, what is shown stays wet until there has been a dry second" (
+  speed: LappingSpeed,
+  steps: Steps,
+) {
+  set_time_limit(3m)
+  var world = World.new(open_to_all(), lapping(speed))
+  follow(edit world, seconds(8) + steps + seconds(4))
+}
+
+test "a step that changes nothing leaves the warning up, and any other ends it" {
+  set_time_limit(2m)
+  steps: List<Step> = each(
+    [Step.pause(200)],
+    [Step.set_speed(108)],
+    [Step.invite(:earth)],
+    [Step.set_speed(109), :set_speed(108)],
+    [Step.invite(:mars), :invite(:earth)],
+    [Step.pump(100)],
+    [Step.start_over],
+  )
+  var world = World.new(open_to_all(), lapping(108))
+  follow(edit world, seconds(15) + steps + seconds(8))
+}
+
+test "an empty tank is reported ahead of a warning that is up" {
+  set_time_limit(2m)
+  house = commissions.all[0]
+  var world = World.new(house, Design { ..house.sketch, basins: [] })
+  var sights: List<Sight> = [sight_of(world.station)]
+  play_and_compare(edit world, edit sights, 3600)
+  expect is_warning_due(sights) and world.verdict() is :tank_empty | :settling
+}
+
+// These ticks were recorded before the warning was made to last.
+test "a warning doesn't move a seal, and a spill that sealed guests allow for starts none" {
+  set_time_limit(2m)
+  turning_back = commissions.all[3]
+  var world = World.new(turning_back, turning_back.sketch)
+  world.redesign(Design { nozzles: [Nozzle { tile: 5, lean: -48, speed: 68 }], basins: [116] })
+  var sights: List<Sight> = [sight_of(world.station)]
+  for (seals, tick) in [(1, 1314), (2, 2387)] {
+    while world.station.trial.sealed.size < seals { play_and_compare(edit world, edit sights, 1) }
+    expect world.station.tick == tick
+  }
+
+  var spills = 0
+  for _ in 0..4000 {
+    play_and_compare(edit world, edit sights, 1)
+    expect world.station.has_passed() and world.verdict() != :wet
+    if world.station.report().verdict() == :wet { spills += 1 }
+  }
+
+  expect spills > 100
 }

@@ -34,7 +34,7 @@ pub fn of(world: World, lens: Lens) -> List<Guest> {
 
 fn guest_on(rug: wheel.Tile, party: Visit, world: World, lens: Lens) -> Guest {
   (mood, quirk, bearing) = (world.mood, random(rug + 7), wheel.bearing_of_tile(rug))
-  is_wet = world.station.is_wet(rug)
+  is_wet = world.looks_wet(rug)
   beat = lens.time + quirk * 9
   raised = if is_wet {
     0.6 + 0.3 * (beat * 14).sin()

@@ -21,9 +21,9 @@ table advice(verdict: Verdict, trend: Trend, is_flood: Bool) -> Str {
   :going_well   | _         | _    => "Dry feet, and a lit lantern."
 }
 
-fn advice_for(station: Station) -> Str {
+fn advice_for(verdict: Verdict, station: Station) -> Str {
   is_flood = station.water.puddles.sum() > station.water.flight.size
-  advice(station.verdict(), station.report().trend, is_flood)
+  advice(verdict, station.report().trend, is_flood)
 }
 
 pub view Reception() {
@@ -91,11 +91,11 @@ view Invitation(visit: Visit) {
 }
 
 view Status() {
-  live verdict = game.world.station.verdict()
+  live verdict = game.world.verdict()
   live seals = game.world.station.trial.sealed.size
   live has_passed = game.world.station.has_passed()
 
-  <p class="verdict is-{@verdict.name}" role="status">{advice_for(game.world.station)}</p>
+  <p class="verdict is-{@verdict.name}" role="status">{advice_for(@verdict, game.world.station)}</p>
   <div class="outcome" class.passed={@has_passed}>
     if @has_passed {
       <strong>"This design has passed."</strong>

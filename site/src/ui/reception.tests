@@ -14,5 +14,6 @@ test "an empty rim tank is blamed on the place that has the most water" (
   if station.water.rim_tank > 0 { return }
 
   (in_air, on_floor) = (station.water.flight.size, station.water.puddles.sum())
-  expect advice_for(station).contains(if on_floor > in_air { "floor" } else { "air" })
+  message = advice_for(station.verdict(), station)
+  expect message.contains(if on_floor > in_air { "floor" } else { "air" })
 }
