@@ -2,6 +2,7 @@
 import ./station { Station }
 import ./trial
 import ./visit { Visit }
+import ./warning { Warning }
 
 // Each number runs from 0.0 to 1.0. As `changeover` does, `leaving` gives way to `arriving`.
 pub data Mood {
@@ -15,7 +16,7 @@ pub data Mood {
 
 pub fn Mood.new(visit: Visit) -> Mood { Mood { leaving: visit, arriving: visit } }
 
-pub fn Mood.step(edit self, station: Station) {
+pub fn Mood.step(edit self, station: Station, warning: Warning) {
   claim @arriving.guests == station.visit.guests
 
   if station.visit != @arriving {
@@ -24,7 +25,7 @@ pub fn Mood.step(edit self, station: Station) {
 
   report = station.report()
   @changeover = min(@changeover + 0.012, 1)
-  ease(edit @umbrellas, not report.is_settled or not report.are_guests_dry)
+  ease(edit @umbrellas, not report.is_settled or warning.does_anyone_look_wet())
   ease(edit @delight, station.trial.progress == trial.run_ticks)
   ease(edit @glow, report.is_lantern_lit)
 }

@@ -7,36 +7,51 @@ import ./mood { Mood }
 import ./station { Station }
 import ./tour { Tour }
 import ./trial { Verdict }
+import ./warning { Warning }
 import ./wheel { Tile }
 
 pub type World {
   pub readonly station: Station,
   pub readonly mood: Mood,
+  warning: Warning,
   pub tour: Tour = Tour {},
   pub camera: Camera = Camera.new(),
 }
   // The page never has to say both that a design has passed and that a guest is getting wet.
-  claim not (@station.has_passed() and @station.verdict() == :wet)
+  claim not (@station.has_passed() and @warning.verdict(@station) == :wet)
+  // That's because a run takes longer than a warning lasts.
+  claim @warning.message == 0
+    or (not @station.trial.sealed.has(@station.visit.guests)
+      and @station.trial.progress + @warning.message <= warning.hold_ticks)
 
 // The fountain has been running for a while when the player walks in.
 const warm_up_ticks = 450
 
 pub fn World.new(commission: Commission, design: Design) -> World {
   var station = Station.new(commission, design)
-  for _ in 0..warm_up_ticks { station.step() }
-  World { station, mood: Mood.new(station.visit) }
+  for _ in 0..warm_up_ticks {
+    invariant station.verdict() != :wet
+      or (station.trial.progress == 0 and not station.trial.sealed.has(station.visit.guests))
+
+    station.step()
+  }
+
+  World { station, mood: Mood.new(station.visit), warning: Warning.new(station) }
 }
 
 // What the page says of the visit.
-pub fn World.verdict(self) -> Verdict { @station.verdict() }
+pub fn World.verdict(self) -> Verdict { @warning.verdict(@station) }
 
-// Whether the guest on this rug is drawn wet.
-pub fn World.looks_wet(self, rug: Tile) -> Bool { @station.is_wet(rug) }
+// Whether the guest on this rug is drawn wet. The warning knows nothing of those who are leaving.
+pub fn World.looks_wet(self, rug: Tile) -> Bool { @warning.looks_wet(rug) or @station.is_wet(rug) }
 
 pub fn World.step(edit self) {
   @station.step()
   @tour.step(edit @station)
-  @mood.step(@station)
+
+  // The tour only moves on after a dry run, so it leaves no warning for the next guests.
+  @warning.step(@station)
+  @mood.step(@station, @warning)
 }
 
 // A 60th of a second on the page, in which the station takes this many ticks.
@@ -55,7 +70,7 @@ pub fn World.play(edit self, ticks: Size) {
   }
 
   // A pause stops the water, but guests can still be invited.
-  if ticks == 0 { @mood.step(@station) }
+  if ticks == 0 { @mood.step(@station, @warning) }
   @move_camera(ticks)
 }
 
@@ -66,17 +81,25 @@ pub fn World.move_camera(edit self, ticks: Int) {
   @camera.step(@station.pose().spin * F64(ticks), @station.visit.host_bearing())
 }
 
-pub fn World.redesign(edit self, design: Design) { @station.redesign(design) }
+pub fn World.redesign(edit self, design: Design) {
+  if design == @station.trial.design { return }
+  @station.redesign(design)
+  @warning = Warning.new(@station)
+}
 
-pub fn World.invite(edit self, guests: Delegation) { @station.receive(guests) }
+pub fn World.invite(edit self, guests: Delegation) {
+  before = @station.visit.guests
+  @station.receive(guests)
+  if @station.visit.guests != before { @warning = Warning.new(@station) }
+}
 
 // Takes up another commission, and goes on watching in the same way.
 pub fn World.start_over(edit self, commission: Commission, design: Design) {
-  World { station, mood, .. } = World.new(commission, design)
-  (@station, @mood) = (station, mood)
+  World { station, mood, warning, .. } = World.new(commission, design)
+  (@station, @mood, @warning) = (station, mood, warning)
 }
 
-// ## The viewpoint changes nothing
+// ## The way of watching changes nothing
 
 // A tick does the same to the station, down to the last drop, whichever camera is watching. That
 // goes for the tour and the mood too, so no difference can wait there for a later tick.
@@ -84,6 +107,15 @@ pub proof fn viewpoints_change_nothing(world: World, mine: Camera, yours: Camera
   claim if step_through(world, mine) is some(my_world)
       and step_through(world, yours) is some(your_world) {
     identical(my_world, World { ..your_world, camera: my_world.camera })
+  }
+}
+
+// Nor does it matter what is shown as wet, so a warning can't delay a run or move a seal.
+pub proof fn warnings_change_nothing(mine: World, yours: World) {
+  require identical(mine.station, yours.station) and identical(mine.tour, yours.tour)
+  claim if step_through(mine, mine.camera) is some(my_world)
+      and step_through(yours, yours.camera) is some(your_world) {
+    identical(my_world.station, your_world.station) and identical(my_world.tour, your_world.tour)
   }
 }
 

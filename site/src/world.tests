@@ -143,6 +143,37 @@ test "a step that changes nothing leaves the warning up, and any other ends it" 
   follow(edit world, seconds(15) + steps + seconds(8))
 }
 
+test "the guest whose rug a puddle laps at looks wet throughout, and the umbrellas stay up" {
+  var world = World.new(commissions.all[1], commissions.all[1].sketch)
+  world.redesign(lapping(each(109, 108)))
+  world.play(20 * 60)
+  for _ in 0..600 {
+    world.play(1)
+    expect world.station.visit.rugs.filter(rug => world.looks_wet(rug)) == [15]
+    expect world.mood.umbrellas > 0.99
+  }
+}
+
+test "the warning's last second stands still in a pause, and is shorter in fast forward" {
+  (pace, frames) = each((1, 60), (4, 15))
+  var world = World.new(commissions.all[1], lapping(107))
+  world.play(20 * 60)
+  while world.verdict() == :wet { world.play(1) }
+  while world.verdict() != :wet { world.play(1) }
+
+  // The second of its two laps is on the rug until 57 ticks after the first one began.
+  world.play(57)
+  expect world.station.is_wet(15)
+  for _ in 0..frames {
+    world.play(pace)
+    for _ in 0..100 { world.play(0) }
+    expect world.verdict() == :wet and world.looks_wet(15) and not world.station.is_wet(15)
+  }
+
+  world.play(1)
+  expect world.verdict() == :lantern_dark and not world.looks_wet(15)
+}
+
 test "an empty tank is reported ahead of a warning that is up" {
   set_time_limit(2m)
   house = commissions.all[0]
