@@ -330,6 +330,83 @@ test "random clicking never breaks the page" {
   expect ledger(tab)[5] == 6000
 }
 
+// ## The arrow keys on the Place slider
+
+// The selected piece's place after each press.
+fn places_after(tab: BrowserTab, key: Str, presses: Size) -> List<Text> {
+  var places = List<Text>()
+  for _ in 0..presses {
+    tab.press_in("Place", key)
+    places.push(readings(tab)[0])
+  }
+
+  places
+}
+
+// The slider counts tiles, and runs backward.
+fn add_basins(tab: BrowserTab, settings: List<Text>) {
+  for setting in settings {
+    tab.click("Add a basin")
+    tab.type("Place", setting)
+  }
+
+  while not tab.is_visible("Basin 1") { tab.press("s") }
+}
+
+test "the arrow keys take a nozzle past its neighbor, which stays where it is" {
+  (against_spin, with_spin) = each(("right", "left"), ("up", "down"))
+  tab = open_page()
+  tab.press("s")
+  expect places_after(tab, against_spin, 5) == ["33°", "30°", "27°", "15°", "12°"]
+  expect places_after(tab, with_spin, 2) == ["15°", "27°"] and tab.value("Place") == "-9"
+  while not tab.is_visible("Nozzle 7") { tab.press("s") }
+  expect readings(tab)[0] == "21°"
+}
+
+test "the arrow keys cross 180° in both directions" {
+  tab = open_page()
+  tab.type("Commission", "3. Two homes")
+  tab.type("Place", "-58")
+  expect places_after(tab, "left", 4) == ["177°", "180°", "183°", "186°"]
+  expect places_after(tab, "right", 4) == ["183°", "180°", "177°", "174°"]
+}
+
+test "one press takes a basin past two others, and one brings it back" {
+  tab = open_page()
+  tab.type("Commission", "5. Tired thrusters")
+  add_basins(tab, ["0", "-7", "-14"])
+  expect readings(tab)[0] == "0°"
+  expect places_after(tab, "left", 1) == ["63°"]
+  expect places_after(tab, "right", 1) == ["0°"]
+}
+
+test "a press that passes a basin at 180° can be undone, and that is saved" {
+  tab = open_page()
+  tab.type("Commission", "3. Two homes")
+  add_basins(tab, ["-53", "-60"])
+  expect places_after(tab, "left", 1) == ["201°"]
+  tab.click("Undo")
+  expect readings(tab)[0] == "159°"
+  tab.reload()
+  while not tab.is_visible("Basin 1") { tab.press("s") }
+  expect readings(tab)[0] == "159°"
+  tab.press("s")
+  expect readings(tab)[0] == "180°"
+}
+
+test "a pointer on the slider still leaves a piece where it is, if there's no room" {
+  set_time_limit(2m)
+  tab = open_page()
+  tab.press("s")
+  slider = tab.bounding_box("Place")
+  for (setting, place) in [(-7.0, "36°"), (0.0, "0°")] {
+    tab.point_at("Place", slider.width * (0.5 + setting / 127.0), slider.height / 2.0)
+    tab.pointer_down()
+    tab.pointer_up()
+    expect readings(tab)[0] == place
+  }
+}
+
 // ## What is saved
 
 test "a reload keeps the design and the commission's tick, but the seal has to be earned again" {
