@@ -1,5 +1,9 @@
+import json
 import math { tau }
 import test_tabs { BrowserTab, becomes_true, css, open_blank_tab, open_tab, wait }
+import ./design { Design, Kind, Nozzle }
+import ./portfolio { Portfolio }
+import ./wheel { Tile }
 
 with test_tabs
 
@@ -392,6 +396,55 @@ test "a press that passes a basin at 180° can be undone, and that is saved" {
   expect readings(tab)[0] == "159°"
   tab.press("s")
   expect readings(tab)[0] == "180°"
+}
+
+type Arrow = left | right | up | down
+
+// The neighbors are this many tiles round from the piece, so that they often crowd it.
+type Offset = Int where -60 <= it < 60
+type Offsets = List<Offset> where it.size <= 5
+
+fn design_with(kind: Kind, tiles: List<Tile>) -> Design {
+  match kind {
+    :nozzle => Design { nozzles: tiles.map(tile => Nozzle { tile }) }
+    :basin => Design { basins: tiles }
+  }
+}
+
+fn saved_house(tab: BrowserTab) -> Design? {
+  saved = try portfolio.from_text(try tab.stored(:local, "portfolio"))
+  saved.designs.get("Open house")
+}
+
+// Room is worked out afresh here, so that this shares no mistake with the page.
+test "an arrow key goes once round the wheel, by every place that has room and no other" (
+  kind: Kind,
+  start: Tile,
+  offsets: Offsets,
+  arrow: Arrow,
+) {
+  set_time_limit(5m)
+  others = offsets.map(offset => wheel.wrap(start + offset))
+  var saved = Portfolio.new()
+  saved.designs["Open house"] = design_with(kind, [start] + others)
+  tab = open_page()
+  tab.store(:local, "portfolio", json.encode(saved))
+  tab.press("s")
+
+  (way, gap) = (if arrow is :left | :down { 1 } else { -1 }, if kind == :basin { 7 } else { 2 })
+  var visited: List<Tile> = [start]
+  for step in 1..=120 {
+    tile = wheel.wrap(start + way * step)
+    if others.any(other => not gap <= (tile - other).floor_mod(120) <= 120 - gap) { continue }
+    expect places_after(tab, arrow.name, 1) == ["{tile * 3}°"]
+    expect saved_house(tab) == design_with(kind, [tile] + others)
+    visited.push(tile)
+  }
+
+  for tile in reverse visited[visited.size - 4..visited.size - 1] {
+    tab.click("Undo")
+    expect saved_house(tab) == design_with(kind, [tile] + others)
+  }
 }
 
 test "a pointer on the slider still leaves a piece where it is, if there's no room" {
