@@ -416,19 +416,14 @@ fn saved_house(tab: BrowserTab) -> Design? {
   saved.designs.get("Open house")
 }
 
+// Presses the arrow until the piece has been `reach` tiles round, and then undoes the last three.
 // Room is worked out afresh here, so that this shares no mistake with the page.
-test "an arrow key goes once round the wheel, by every place that has room and no other" (
-  kind: Kind,
-  start: Tile,
-  offsets: Offsets,
-  arrow: Arrow,
-) {
-  set_time_limit(5m)
-  others = offsets.map(offset => wheel.wrap(start + offset))
+fn expect_to_visit_all_room(kind: Kind, start: Tile, others: List<Tile>, arrow: Arrow, reach: Int) {
   var saved = Portfolio.new()
   saved.designs["Open house"] = design_with(kind, [start] + others)
-  tab = open_page()
+  tab = open_blank_tab()
   tab.store(:local, "portfolio", json.encode(saved))
+  tab.visit("/")
   tab.press("s")
 
   (way, gap) = (if arrow is :left | :down { 1 } else { -1 }, if kind == :basin { 7 } else { 2 })
@@ -439,12 +434,35 @@ test "an arrow key goes once round the wheel, by every place that has room and n
     expect places_after(tab, arrow.name, 1) == ["{tile * 3}°"]
     expect saved_house(tab) == design_with(kind, [tile] + others)
     visited.push(tile)
+    if step >= reach and visited.size > 3 { break }
   }
 
   for tile in reverse visited[visited.size - 4..visited.size - 1] {
     tab.click("Undo")
     expect saved_house(tab) == design_with(kind, [tile] + others)
   }
+}
+
+test "from anywhere, an arrow key goes by every place that has room and no other" (
+  kind: Kind,
+  start: Tile,
+  offsets: Offsets,
+  arrow: Arrow,
+) {
+  set_time_limit(5m)
+  others = offsets.map(offset => wheel.wrap(start + offset))
+  expect_to_visit_all_room(kind, start, others, arrow, 8)
+}
+
+test "each arrow key goes once round the wheel, however crowded it is" {
+  set_time_limit(5m)
+  kind = each(Kind.nozzle, Kind.basin)
+  others: List<Tile> = match kind {
+    :nozzle => [0, 2, 5, 9, 32, 57, 59, 61, 90, 94, 118]
+    :basin => [0, 14, 53, 60, 73]
+  }
+
+  expect_to_visit_all_room(kind, 30, others, each(Arrow.left, :right, :up, :down), 120)
 }
 
 test "a pointer on the slider still leaves a piece where it is, if there's no room" {

@@ -2,7 +2,7 @@
 import json { Json }
 import ./drop { Throw }
 import ./water { BasinSlot, HubLevel }
-import ./wheel { Tile }
+import ./wheel { Tile, Way }
 
 pub const max_nozzles = 12
 
@@ -62,6 +62,8 @@ pub fn Design.tiles_of(self, kind: Kind) -> List<Tile> {
   }
 }
 
+pub fn Design.tile_of(self, piece: Piece) -> Tile { @tiles_of(piece.kind)[piece.index] }
+
 pub fn Design.pieces(self) -> List<Piece> {
   List.filled_by(@nozzles.size, index => Piece { kind: :nozzle, index })
     + List.filled_by(@basins.size, index => Piece { kind: :basin, index })
@@ -69,6 +71,11 @@ pub fn Design.pieces(self) -> List<Piece> {
 
 // Whether a piece could stand on this tile without touching another of its kind.
 pub fn Design.has_room(self, piece: Piece, tile: Tile) -> Bool {
+  claim result == every index, other in @tiles_of(piece.kind) {
+    index == piece.index
+      or wheel.steps_between(other, tile) >= (if piece.kind == :basin { 7 } else { 2 })
+  }
+
   gap = if piece.kind == :basin { 2 * basin_reach + 1 } else { 2 }
   for index, other in @tiles_of(piece.kind) {
     if index != piece.index and wheel.steps_between(other, tile) < gap { return false }
@@ -96,6 +103,36 @@ pub fn Design.move(edit self, piece: Piece, tile: Tile) {
   match piece.kind {
     :nozzle => @nozzles[piece.index].tile = tile
     :basin => @basins[piece.index] = tile
+  }
+}
+
+// Moves the piece to the nearest place this way that has room, past any neighbors.
+pub fn Design.nudge(edit self, piece: Piece, way: Way) {
+  spec before = old self
+  spec from = before.tile_of(piece)
+
+  // It never goes where there's no room, and neither stops short of a place that has, nor skips it.
+  claim @tile_of(piece) == from or before.has_room(piece, @tile_of(piece))
+  claim every tile: Tile {
+    if tile != from and before.has_room(piece, tile) {
+      0 < way.distance(from, @tile_of(piece)) <= way.distance(from, tile)
+    }
+  }
+
+  claim every kind: Kind {
+    @tiles_of(kind).size == before.tiles_of(kind).size and every index, tile in @tiles_of(kind) {
+      (kind == piece.kind and index == piece.index) or tile == before.tiles_of(kind)[index]
+    }
+  }
+
+  start = @tile_of(piece)
+  for steps in 1..wheel.tile_count {
+    invariant every passed: Tile {
+      if 0 < way.distance(from, passed) < steps { not before.has_room(piece, passed) }
+    }
+
+    tile = way.walk(start, steps)
+    if @has_room(piece, tile) { return @move(piece, tile) }
   }
 }
 

@@ -2,6 +2,7 @@
 import extra/undo
 import ./design { Design, Kind, Piece }
 import ./game
+import ./wheel { Way }
 
 pub var selected: Piece? = none
 pub var history = undo.History<Design>.new()
@@ -60,6 +61,12 @@ pub fn add(kind: Kind) {
   piece = @commission.add(kind, edit changed) else return
   change((edit it) => it = copy changed)
   @selected = piece
+}
+
+// Each press of a key is its own step to undo, even in the middle of a drag.
+pub fn nudge(piece: Piece, way: Way) {
+  finish()
+  change((edit it) => it.nudge(piece, way))
 }
 
 pub fn remove_selected() {

@@ -36,9 +36,7 @@ pub fn at(point: Point, reach: F64, design: Design, selected: Piece?) -> Grip? {
   :body(piece, offset: wheel.angle_between(wheel.bearing_of(point), bearing_of(piece, design)))
 }
 
-fn bearing_of(piece: Piece, design: Design) -> F64 {
-  wheel.bearing_of_tile(design.tiles_of(piece.kind)[piece.index])
-}
+fn bearing_of(piece: Piece, design: Design) -> F64 { wheel.bearing_of_tile(design.tile_of(piece)) }
 
 fn distance_to(piece: Piece, point: Point, design: Design) -> F64 {
   bearing = bearing_of(piece, design)

@@ -47,6 +47,18 @@ pub fn tile_at(bearing: F64) -> Tile { wrap((bearing / tile_angle).round().to_in
 // The tile that is this many steps round from tile 0, in either direction.
 pub fn wrap(steps: Int) -> Tile { steps.floor_mod(tile_count) }
 
+pub type Way = with_spin | against_spin
+
+// The tile that is this many steps from another, going this way.
+pub fn Way.walk(self, from: Tile, steps: Size) -> Tile {
+  wrap(if self == :with_spin { from + steps } else { from - steps })
+}
+
+// The number of steps from one tile to another, going this way.
+pub spec fn Way.distance(self, from: Tile, to: Tile) -> Int {
+  (if self == :with_spin { to - from } else { from - to }).floor_mod(120)
+}
+
 // The number of steps from one tile to another, by the shorter way round.
 pub fn steps_between(a: Tile, b: Tile) -> Int {
   claim 0 <= result <= tile_count / 2

@@ -2,7 +2,7 @@
 import icons { Icon }
 import ../design { Kind, Lean, Nozzle, Percent, Piece, Speed }
 import ../editor
-import ../wheel
+import ../wheel { Way }
 
 pub view Workbench() {
   <section>
@@ -48,10 +48,24 @@ view Inspector(piece: Piece) {
     high={60}
     at={if tile > 60 { 120 - tile } else { -tile }}
     on.slide={editor.adjust((edit it) => it.move(piece, wheel.wrap(-value)))}
+    on.keydown={press_arrow(event, piece)}
   />
   if piece.kind == :nozzle and editor.design.nozzles.get(piece.index) is some(nozzle) {
     <AimSliders index={piece.index} nozzle={nozzle}/>
   }
+}
+
+table way_of(key: Str) -> Way? {
+  "ArrowLeft" or "ArrowDown" => :with_spin
+  "ArrowRight" or "ArrowUp"  => :against_spin
+  else                       => none
+}
+
+// The browser would stop at the slider's end, and only ever offer the very next tile.
+fn press_arrow(event: KeyEvent, piece: Piece) {
+  way = way_of(event.key) else return
+  event.prevent_default()
+  editor.nudge(piece, way)
 }
 
 fn describe_lean(lean: Lean) -> Text {
@@ -91,7 +105,7 @@ pub view HubPump() {
   />
 }
 
-view Slider(label: Str, reading: Str, low: Int, high: Int, at: Int, on.slide: Int) {
+view Slider(label: Str, reading: Str, low: Int, high: Int, at: Int, on.slide: Int, ...input) {
   <label class="slider">
     <span>{label}</span>
     <span class="reading">{reading}</span>
@@ -104,6 +118,7 @@ view Slider(label: Str, reading: Str, low: Int, high: Int, at: Int, on.slide: In
       value={at}
       on.input={on.slide(value)}
       on.change={editor.finish()}
+      ...
     />
   </label>
 }
