@@ -142,3 +142,22 @@ pub fn Design.remove(edit self, piece: Piece) {
     :basin => _ = @basins.remove(piece.index)
   }
 }
+
+// ## The arrow keys reach every place
+
+// While a piece has yet to reach a place where it has room, each press brings it closer, and it
+// still has room there. So either arrow gets it there in the end.
+pub proof fn nudges_close_in(design: Design, piece: Piece, way: Way, goal: Tile) {
+  require piece.index < design.tiles_of(piece.kind).size
+  require design.has_room(piece, goal) and design.tile_of(piece) != goal
+  claim if after_nudge(design, piece, way) is some(after) {
+    after.has_room(piece, goal)
+      and 0 <= way.distance(after.tile_of(piece), goal) < way.distance(design.tile_of(piece), goal)
+  }
+}
+
+fn after_nudge(design: Design, piece: Piece, way: Way) -> Design? {
+  var after = design
+  after.nudge(piece, way)
+  after
+}
