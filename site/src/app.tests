@@ -121,6 +121,7 @@ const wet_warning = "A guest is getting wet!"
 // From 10.7 to 10.9 m/s, this jet's puddle laps at a rug.
 fn start_lapping(tab: BrowserTab, speed: Str) {
   tab.type("Commission", "2. Wide of the mark")
+  tab.press_in(css("canvas"), "s")
   tab.type("Speed", speed)
 }
 
@@ -207,6 +208,22 @@ test "dragging the basin under the jet passes the first puzzle, and undoing that
   expect tab.is_visible("Seals: 0 of 1. Any change to the design loses them.")
   tab.click("Redo")
   expect readings(tab) == ["27°", "50% full"] and tab.count(css(".sealed")) == 0
+}
+
+test "the first puzzle opens with its basin selected, if it has one" {
+  tab = open_page()
+  tab.type("Commission", "2. Wide of the mark")
+  expect tab.is_visible("Basin 1") and readings(tab) == ["330°", "50% full"]
+  tab.reload()
+  expect tab.is_visible("Basin 1")
+
+  tab.click("Remove")
+  tab.reload()
+  expect readings(tab) == ["50% full"]
+  for commission in ["1. Open house", "2. Wide of the mark"] {
+    tab.type("Commission", commission)
+    expect tab.is_visible("Nozzle 1")
+  }
 }
 
 test "a nozzle is moved by its foot and aimed by its handle, and a tap elsewhere puts it down" {
@@ -483,6 +500,7 @@ test "a pointer on the slider still leaves a piece where it is, if there's no ro
 test "a reload keeps the design and the commission's tick, but the seal has to be earned again" {
   tab = open_page()
   tab.type("Commission", "2. Wide of the mark")
+  tab.press_in(css("canvas"), "s")
   tab.click("Remove")
   tab.reload()
   expect tab.texts(css(".spare")) == ["1", "0"]
@@ -538,6 +556,7 @@ test "a change is kept, and can be undone, if its slider goes in the middle of t
   key = each("escape", "s")
   tab = open_page()
   tab.type("Commission", "2. Wide of the mark")
+  tab.press_in(css("canvas"), "s")
   slider = tab.bounding_box("Speed")
   tab.point_at("Speed", slider.width / 2.0, slider.height / 2.0)
   tab.pointer_down()

@@ -8,7 +8,8 @@ import ./wheel
 // The percentage of the right spin that the thrusters can give.
 pub type Thrust = Int where 90 <= it <= 100
 
-// `sketch` is the design that the player is first handed.
+// `sketch` is the design that the player is first handed. `subject` is a piece that the brief tells
+// them to move.
 pub data Commission {
   title: Text,
   brief: Text,
@@ -17,6 +18,7 @@ pub data Commission {
   basins: Size,
   thrust: Thrust = 100,
   sketch: Design = Design {},
+  subject: Piece? = none,
 } where visits.size > 0 and each_comes_once(visits)
 
 // A seal is a delegation's, so one that came twice would only be tried once.
@@ -36,6 +38,11 @@ pub fn Commission.spare(self, kind: Kind, design: Design) -> Int {
 
 pub fn Commission.allows(self, design: Design) -> Bool {
   @spare(:nozzle, design) >= 0 and @spare(:basin, design) >= 0
+}
+
+// The player may have removed it.
+pub fn Commission.subject_in(self, design: Design) -> Piece? {
+  design.pieces().first_where(piece => piece == @subject)
 }
 
 // Adds a piece as near to the bottom of the wheel as it can, clear of the rugs and the other

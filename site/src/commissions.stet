@@ -1,7 +1,7 @@
 // The commissions on offer.
 import ./commission { Commission }
 import ./delegation { Delegation }
-import ./design { Design, Nozzle }
+import ./design { Design, Nozzle, Piece }
 import ./visit { Lantern, Visit }
 import ./wheel { Tile }
 
@@ -48,6 +48,7 @@ fn wide_of_the_mark() -> Commission {
     nozzles: 1,
     basins: 1,
     sketch: Design { nozzles: [Nozzle { tile: 110, speed: 135 }], basins: [110] },
+    subject: Piece { kind: :basin, index: 0 },
   }
 }
 

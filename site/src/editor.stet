@@ -4,7 +4,7 @@ import ./design { Design, Kind, Piece }
 import ./game
 import ./wheel { Way }
 
-pub var selected: Piece? = none
+pub var selected: Piece? = game.world.station.commission.subject_in(game.world.station.trial.design)
 pub var history = undo.History<Design>.new()
 
 // The design from before the drag that is under way, so that a whole drag is one step to undo.
@@ -17,7 +17,7 @@ pub live commission = game.world.station.commission
 pub fn open(index: Int) {
   game.open(index)
   forget_edits()
-  @selected = @design.pieces().first()
+  @selected = @commission.subject_in(@design) else @design.pieces().first()
 }
 
 // Call this when the design has been replaced by one that wasn't made here.
