@@ -93,11 +93,12 @@ spec fn is_thrown_at(
   })
 }
 
-pub fn Station.new(commission: Commission, design: Design) -> Station {
+// It's already spinning for its `first` guests, who are named by their place in the commission.
+pub fn Station.new(commission: Commission, design: Design, first: Size = 0) -> Station {
   claim result.trial.design == design and result.trial.sealed.is_empty()
   claim identical(result.commission, commission)
 
-  visit = commission.visits[0]
+  visit = commission.visits[first]
   Station {
     commission,
     trial: Trial.new(design),

@@ -1,0 +1,98 @@
+// An unseen visit to a fresh station, which says how a design should fare with one delegation.
+import ./commission { Commission }
+import ./delegation { Delegation }
+import ./design { Design }
+import ./station { Station }
+import ./wheel { Tile }
+
+// Three minutes, and six seconds.
+const max_ticks = 10_800
+const recent_ticks = 360
+
+pub type Ending = sealed | tank_dry | level | never_level
+
+// How a rehearsal ended, and all that was so at any moment of its last six seconds. The tiles are
+// listed lowest first.
+pub data Outlook {
+  ending: Ending,
+  is_too_light: Bool = false,
+  is_too_heavy: Bool = false,
+  wet_rugs: List<Tile> = [],
+  is_lantern_dark: Bool = false,
+  puddles: List<Tile> = [],
+}
+
+// The last tick at which each thing was so.
+data Sightings {
+  too_light: Int? = none,
+  too_heavy: Int? = none,
+  lantern_dark: Int? = none,
+  wet_rugs: List<Int?> = List.filled(wheel.tile_count, none),
+  puddles: List<Int?> = List.filled(wheel.tile_count, none),
+}
+
+fn Sightings.take_in(edit self, station: Station) {
+  (report, now) = (station.report(), station.tick)
+  if not report.guests.is_at_home(report.spin) {
+    if report.spin < report.guests.rate { @too_light = now } else { @too_heavy = now }
+  }
+
+  if not report.is_lantern_lit { @lantern_dark = now }
+  for rug in station.visit.rugs {
+    if station.is_wet(rug) { @wet_rugs[rug] = now }
+  }
+
+  for tile, drops in station.water.puddles {
+    if drops > 0 { @puddles[tile] = now }
+  }
+}
+
+fn Sightings.outlook(self, ending: Ending, now: Int) -> Outlook {
+  tiles = List.filled_by(wheel.tile_count, tile => wheel.wrap(tile))
+  Outlook {
+    ending,
+    is_too_light: is_recent(@too_light, now),
+    is_too_heavy: is_recent(@too_heavy, now),
+    wet_rugs: tiles.filter(tile => is_recent(@wet_rugs[tile], now)),
+    is_lantern_dark: is_recent(@lantern_dark, now),
+    puddles: tiles.filter(tile => is_recent(@puddles[tile], now)),
+  }
+}
+
+fn is_recent(sighting: Int?, now: Int) -> Bool {
+  sighting is some(tick) and now - tick < recent_ticks
+}
+
+// Its station is private, so its water and its seal can't be mistaken for real ones. `level_at` is
+// the tick at which the water found its level.
+pub type Rehearsal { station: Station, sightings: Sightings = Sightings {}, level_at: Int? = none }
+
+// `row` is the delegation's place in the commission's list.
+pub fn Rehearsal.new(commission: Commission, design: Design, row: Size) -> Rehearsal {
+  Rehearsal { station: Station.new(commission, design, first: row) }
+}
+
+fn Rehearsal.ending(self) -> Ending? {
+  if @station.trial.sealed.has(@station.visit.guests) { return :sealed }
+  if @station.water.rim_tank == 0 { return :tank_dry }
+  if @level_at is some(tick) and @station.tick - tick >= recent_ticks { return :level }
+  if @station.tick < max_ticks { return none }
+  if @level_at is none { :never_level } else { :level }
+}
+
+// This is none until the rehearsal has ended.
+pub fn Rehearsal.outlook(self) -> Outlook? { @sightings.outlook(try @ending(), @station.tick) }
+
+// Takes this many ticks, unless it ends first.
+pub fn Rehearsal.play(edit self, ticks: Size = max_ticks) {
+  for _ in 0..ticks {
+    if @ending() is not none { return }
+    @step()
+  }
+}
+
+fn Rehearsal.step(edit self) {
+  @station.step()
+  @sightings.take_in(@station)
+  if @level_at is none and @station.report().trend == :steady { @level_at = @station.tick }
+}
