@@ -81,7 +81,24 @@ fn Rehearsal.ending(self) -> Ending? {
 }
 
 // This is none until the rehearsal has ended.
-pub fn Rehearsal.outlook(self) -> Outlook? { @sightings.outlook(try @ending(), @station.tick) }
+fn Rehearsal.outlook(self) -> Outlook? { @sightings.outlook(try @ending(), @station.tick) }
+
+// An outlook, and what it's for. Only a rehearsal that has ended can make one.
+pub type Finding {
+  pub readonly commission: Commission,
+  pub readonly design: Design,
+  pub readonly guests: Delegation,
+  pub readonly outlook: Outlook,
+}
+
+pub fn Rehearsal.finding(self) -> Finding? {
+  Finding {
+    commission: @station.commission,
+    design: @station.trial.design,
+    guests: @station.visit.guests,
+    outlook: try @outlook(),
+  }
+}
 
 // Takes this many ticks, unless it ends first.
 pub fn Rehearsal.play(edit self, ticks: Size = max_ticks) {

@@ -4,6 +4,7 @@ import ./commission { Commission }
 import ./delegation { Delegation }
 import ./design { Design }
 import ./mood { Mood }
+import ./rehearsal { Finding, Outlook }
 import ./station { Station }
 import ./tour { Tour }
 import ./trial { Verdict }
@@ -14,6 +15,7 @@ pub type World {
   pub readonly station: Station,
   pub readonly mood: Mood,
   warning: Warning,
+  findings: Map<Delegation, Finding> = Map(),
   pub tour: Tour = Tour {},
   pub camera: Camera = Camera.new(),
 }
@@ -85,6 +87,7 @@ pub fn World.redesign(edit self, design: Design) {
   if design == @station.trial.design { return }
   @station.redesign(design)
   @warning = Warning.new(@station)
+  @findings.clear()
 }
 
 pub fn World.invite(edit self, guests: Delegation) {
@@ -97,6 +100,23 @@ pub fn World.invite(edit self, guests: Delegation) {
 pub fn World.start_over(edit self, commission: Commission, design: Design) {
   World { station, mood, warning, .. } = World.new(commission, design)
   (@station, @mood, @warning) = (station, mood, warning)
+  @findings.clear()
+}
+
+// ## What the rehearsals found
+
+// One that comes too late, for a design or a commission that has gone, is thrown away.
+pub fn World.record(edit self, finding: Finding) {
+  if finding.design != @station.trial.design or finding.commission != @station.commission { return }
+  @findings[finding.guests] = finding
+}
+
+pub fn World.has_rehearsed(self, guests: Delegation) -> Bool { @findings.has(guests) }
+
+// The outlook to show for these guests. It's hidden while their seal is on the design.
+pub fn World.outlook(self, guests: Delegation) -> Outlook? {
+  if @station.trial.sealed.has(guests) { return none }
+  @findings.get(guests)?.outlook
 }
 
 // ## The way of watching changes nothing

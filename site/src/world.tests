@@ -1,5 +1,6 @@
 import ./commissions
 import ./design { Nozzle, Percent, Speed }
+import ./rehearsal { Rehearsal }
 import ./visit { Visit }
 
 test "every drop lands in the same place, whichever viewpoints are used" {
@@ -203,4 +204,59 @@ test "a warning doesn't move a seal, and a spill that sealed guests allow for st
   }
 
   expect spills > 100
+}
+
+// ## Outlooks
+
+fn finding_for(commission: Commission, design: Design) -> Finding {
+  var rehearsal = Rehearsal.new(commission, design, 0)
+  rehearsal.play()
+  rehearsal.finding() else panic("every rehearsal ends")
+}
+
+test "an outlook lasts until the design or the commission changes, and can't come late" {
+  homes = commissions.all[2]
+  finding = finding_for(homes, homes.sketch)
+  var world = World.new(homes, homes.sketch)
+  world.record(finding)
+  world.invite(:mars)
+  world.redesign(homes.sketch)
+  world.play(4)
+  expect world.outlook(:earth) == finding.outlook and world.outlook(:mars) is none
+
+  if each(true, false) {
+    world.redesign(Design { ..homes.sketch, hub_percent: 51 })
+  } else {
+    world.start_over(commissions.all[1], homes.sketch)
+  }
+
+  expect world.outlook(:earth) is none
+  world.record(finding)
+  expect world.outlook(:earth) is none and not world.has_rehearsed(:earth)
+}
+
+// This is the design from station.tests whose puddle is a tile wider after Trappist's visit.
+test "an outlook gives way to the seal, and returns when the seal is taken back" {
+  set_time_limit(2m)
+  aims: List<(Tile, design.Lean, Speed)> = [
+    (68, -20, 47), (69, -26, 66), (69, -10, 32), (64, 66, 78), (95, 23, 44), (63, 25, 36),
+  ]
+  nozzles = aims.map(((tile, lean, speed)) => Nozzle { tile, lean, speed })
+  martians = Visit { guests: :mars, rugs: [87], lantern: visit.Lantern { tile: 68, height: 0.6 } }
+  visits = [martians, Visit { ..martians, guests: :trappist, rugs: [] }]
+  (commission, fickle) =
+    (Commission { ..commissions.all[0], visits }, Design { nozzles, basins: [77] })
+
+  var world = World.new(commission, fickle)
+  world.tour.is_on = false
+  world.record(finding_for(commission, fickle))
+  expect world.outlook(:mars)?.ending == :sealed and world.station.trial.sealed.is_empty()
+  world.play(67 * 60 - world.station.tick)
+  expect world.outlook(:mars) is none and world.has_rehearsed(:mars)
+
+  world.invite(:trappist)
+  world.play(20 * 60)
+  world.invite(:mars)
+  world.play(90 * 60)
+  expect world.verdict() == :wet and world.outlook(:mars)?.ending == :sealed
 }
