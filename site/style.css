@@ -107,6 +107,13 @@ html, body, .embassy { background: var(--night); }
 .seal { display: grid; place-items: center; width: 1.25rem; height: 1.25rem; border: 2px solid var(--people); border-radius: 50%; }
 .seal.sealed { color: var(--night); background: var(--people); box-shadow: 0 0 0.6rem var(--people); }
 
+/* It keeps a line's room when it's empty, so that the rows don't jump as seals come and go. */
+.outlook { min-height: 1.3em; padding: 0 0.3rem 0 2.5rem; color: #ffb454; font-size: 0.8rem; line-height: 1.3; }
+.outlook.promising { color: #61e781; }
+.outlook em { color: var(--faint); }
+.outlook span { display: inline-block; }
+.outlook span:not(:last-child)::after { content: ";"; }
+
 .verdict { min-height: 3.6rem; padding: 0.45rem 0.7rem; border-left: 3px solid var(--tone, #ffb454); border-radius: 0.25rem; background: rgb(255 255 255 / 0.05); }
 .is-settling { --tone: var(--faint); }
 .is-going_well { --tone: #61e781; }

@@ -7,6 +7,7 @@ import ./delegation { Delegation }
 import ./design { Design }
 import ./editor
 import ./portfolio { Portfolio }
+import ./rehearsal { Finding }
 import ./wheel { Point }
 import ./world { World }
 
@@ -70,6 +71,8 @@ task record_pass {
   station = @world.station
   @saved.change(it => it.honor(station))
 }
+
+pub fn record(finding: Finding) { @world.record(finding) }
 
 // The page calls this 60 times a second.
 pub fn tick() { @world.play(@pace.ticks) }

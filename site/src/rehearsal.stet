@@ -80,6 +80,8 @@ fn Rehearsal.ending(self) -> Ending? {
   if @level_at is none { :never_level } else { :level }
 }
 
+pub fn Rehearsal.has_ended(self) -> Bool { @ending() is not none }
+
 // This is none until the rehearsal has ended.
 fn Rehearsal.outlook(self) -> Outlook? { @sightings.outlook(try @ending(), @station.tick) }
 
@@ -101,11 +103,13 @@ pub fn Rehearsal.finding(self) -> Finding? {
 }
 
 // Takes this many ticks, unless it ends first.
-pub fn Rehearsal.play(edit self, ticks: Size = max_ticks) {
+pub fn Rehearsal.after(take self, ticks: Size) -> Rehearsal {
   for _ in 0..ticks {
-    if @ending() is not none { return }
+    if @has_ended() { break }
     @step()
   }
+
+  self
 }
 
 fn Rehearsal.step(edit self) {

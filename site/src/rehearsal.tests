@@ -14,8 +14,7 @@ fn band(from: Int, to: Int) -> List<Tile> {
 
 fn outlooks(commission: Commission, design: Design) -> List<Outlook> {
   List.filled_by(commission.visits.size, row => {
-    var rehearsal = Rehearsal.new(commission, design, row)
-    rehearsal.play()
+    rehearsal = Rehearsal.new(commission, design, row).after(3 * 60 * 60)
     rehearsal.outlook() else panic("every rehearsal ends")
   })
 }
@@ -138,7 +137,7 @@ type Stride = Int where 1 <= it <= 500
 
 fn expect_as_real(commission: Commission, design: Design, row: Size, stride: Stride) {
   var rehearsal = Rehearsal.new(commission, design, row)
-  while rehearsal.outlook() is none { rehearsal.play(ticks: stride) }
+  while not rehearsal.has_ended() { rehearsal = rehearsal.after(stride) }
   (outlook, last_tick) = real_visit(commission, design, row)
   expect rehearsal.outlook() == outlook and rehearsal.station.tick == last_tick
 

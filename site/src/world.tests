@@ -209,8 +209,7 @@ test "a warning doesn't move a seal, and a spill that sealed guests allow for st
 // ## Outlooks
 
 fn finding_for(commission: Commission, design: Design) -> Finding {
-  var rehearsal = Rehearsal.new(commission, design, 0)
-  rehearsal.play()
+  rehearsal = Rehearsal.new(commission, design, 0).after(3 * 60 * 60)
   rehearsal.finding() else panic("every rehearsal ends")
 }
 

@@ -8,6 +8,7 @@ import ../tide { Trend }
 import ../trial { Verdict }
 import ../visit { Visit }
 import ./help { Help }
+import ./outlook { OutlookLine }
 
 table advice(verdict: Verdict, trend: Trend, is_flood: Bool) -> Str {
   :settling     | _         | _    => "Umbrellas up, until the spin and the water settle."
@@ -36,8 +37,8 @@ pub view Reception() {
     <section>
       <h2>"Delegations"</h2>
       <ul class="delegations">
-        for visit in game.world.station.commission.visits key visit.guests {
-          <li><Invitation visit={visit}/></li>
+        for row, visit in game.world.station.commission.visits key visit.guests {
+          <li><Invitation visit={visit}/><OutlookLine guests={visit.guests} row={row}/></li>
         }
       </ul>
       <Status/>
@@ -78,6 +79,7 @@ view Invitation(visit: Visit) {
   <button
     class="plain invitation from-{visit.guests.name}"
     aria-label="Invite {visit.guests.title}"
+    aria-describedby="outlook-{visit.guests.name}"
     aria-pressed={@is_here}
     on.click={game.invite(visit.guests)}
   >
