@@ -1080,3 +1080,72 @@ test "while the spin changes the thrusters burn, the hub fills, and the umbrella
   expect shade_above(tab, 5.0, 9.5) == :blue
   expect shade_above(tab, 15.3, 1.6) is :gold | :white
 }
+
+// ## Bands and crosses
+
+fn lane(row: Int) -> F64 { 0.95 + 0.45 * F64(row) }
+
+// This looks at the tips of its arms, which are clear of the band.
+fn has_cross(tab: BrowserTab, shade: Shade, rug: F64, row: Int) -> Bool {
+  tips = [(-0.46, -0.17), (-0.46, 0.17), (0.46, -0.17), (0.46, 0.17)]
+  tips.all(((aside, up)) => shade_above(tab, rug + aside, lane(row) + up) == shade)
+}
+
+fn has_band(tab: BrowserTab, shade: Shade, from: F64, to: F64, row: Int) -> Bool {
+  [from, (from + to) / 2.0, to].all(tile => shade_above(tab, tile, lane(row)) == shade)
+    and [from - 1.0, to + 1.0].all(tile => shade_above(tab, tile, lane(row)) != shade)
+}
+
+test "a band shows while a piece is selected, and goes as soon as the design changes" {
+  set_time_limit(5m)
+  tab = open_with_gpu()
+  tab.click("Pause")
+  tab.type("Commission", "2. Wide of the mark")
+  skip_ahead(tab, 1s)
+  expect has_band(tab, :green, 0.0, 19.0, 0)
+  tab.press_in(css("canvas"), "escape")
+  wait(100ms)
+  expect not is_found(tab, :green, 0, 12, lane(0))
+
+  select(tab, "Basin 1")
+  wait(100ms)
+  expect has_band(tab, :green, 0.0, 19.0, 0)
+  put_at(tab, 27)
+  wait(100ms)
+  expect outlooks(tab) == [rehearsing] and not is_found(tab, :green, 0, 12, lane(0))
+}
+
+test "guests who are away have a band in their own lane, and a cross over each wet rug" {
+  set_time_limit(5m)
+  tab = open_with_gpu()
+  tab.click("Pause")
+  tab.set_gpu_drawing(false)
+
+  // Opening it with the nozzle elsewhere keeps the paused jet from covering the end of a band.
+  tab.type("Commission", "3. Two homes")
+  put_at(tab, 180)
+  for commission in ["4. Turning back", "3. Two homes"] { tab.type("Commission", commission) }
+  set_nozzle(tab, 330, -14, 92)
+  add_basins_at(tab, [0])
+  skip_ahead(tab, 1s)
+  expect has_band(tab, :red, 5.0, 24.0, 1) and not is_found(tab, :green, 110, 119, lane(0))
+  expect [7.0, 20.0, 50.0, 98.0].map(rug => has_cross(tab, :red, rug, 1))
+    == [true, true, false, false]
+
+  put_at(tab, 42)
+  skip_ahead(tab, 1s)
+  expect has_band(tab, :green, -9.65, 9.0, 0) and not is_found(tab, :red, 5, 24, lane(1))
+}
+
+test "a band gives way to its delegation's seal" {
+  set_time_limit(5m)
+  tab = open_with_gpu()
+  tab.type("Commission", "7. State banquet")
+  skip_ahead(tab, 1s)
+  expect has_band(tab, :violet, 10.0, 29.0, 2)
+  tab.click("Invite Trappist")
+  tab.set_gpu_drawing(false)
+  expect becomes_true(40s, () => tab.count(css(".sealed")) == 1)
+  skip_ahead(tab, 300ms)
+  expect not is_found(tab, :violet, 10, 29, lane(2))
+}

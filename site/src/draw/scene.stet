@@ -4,6 +4,7 @@ import gpu
 import graphics as g
 import shading as s
 import ../world { World }
+import ./bands { Patch }
 import ./colors
 import ./fireworks
 import ./fittings
@@ -18,7 +19,7 @@ import ./lens { Lens, Sprite }
 import ./sky { Planet }
 import ./spills
 
-pub fn draw(world: World, guides: List<Mark>, canvas: HTMLCanvasElement) {
+pub fn draw(world: World, guides: List<Mark>, patches: List<Patch>, canvas: HTMLCanvasElement) {
   var frame = g.Frame.new(canvas)
   lens = Lens.of(world, frame.width, frame.height)
   scene = frame.render_to_texture(frame.width, frame.height, s.black.opaque(), (edit pass) => {
@@ -26,7 +27,7 @@ pub fn draw(world: World, guides: List<Mark>, canvas: HTMLCanvasElement) {
     draw_sky(edit pass, world, lens)
     draw_wheel(edit pass, world, lens)
     draw_all(edit pass, guests.of(world, lens), lens)
-    draw_fountain(edit pass, world, guides, lens)
+    draw_fountain(edit pass, world, guides, patches, lens)
     draw_all(edit pass, lanterns.of(world), lens)
   })
 
@@ -57,10 +58,17 @@ fn draw_wheel(edit pass: g.RenderPass, world: World, lens: Lens) {
 }
 
 // The guides go behind the jets, which would otherwise be hidden by their own forecasts.
-fn draw_fountain(edit pass: g.RenderPass, world: World, guides: List<Mark>, lens: Lens) {
+fn draw_fountain(
+  edit pass: g.RenderPass,
+  world: World,
+  guides: List<Mark>,
+  patches: List<Patch>,
+  lens: Lens,
+) {
   streaks = jets.streaks(world) + spills.spray(world.station, lens) + fireworks.of(world)
   draw_all(edit pass, fittings.pools(world.station), lens)
   draw_all(edit pass, spills.puddles(world.station), lens)
+  draw_all(edit pass, patches, lens)
   draw_all(edit pass, guides, lens)
   draw_all(edit pass, streaks, lens)
   draw_all(edit pass, fittings.spouts(world.station), lens)
