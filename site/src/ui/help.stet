@@ -87,6 +87,9 @@ view Rules() {
       "A delegation gives its seal after six seconds at its own spin, with dry feet and with water running through its lantern. If a puddle is still spreading, it waits to see how far. A design passes when it has every seal."
     </p>
     <p>
+      "The page rehearses your design for each delegation, unseen, and shows the outlook under its name. While a piece is selected, a band in its color runs above the rehearsal's puddles, and a cross marks each wet guest's rug. A rehearsal starts with a dry floor, but a real visit begins with whatever the last one left. So they can differ, and the real one decides."
+    </p>
+    <p>
       "Puddles spread until they drain or reach a basin. A basin can take three jets, and the hub can take any number. Water that is pumped to the hub speeds the wheel up, and guests put up with 2% either way."
     </p>
   </div>
