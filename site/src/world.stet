@@ -25,6 +25,12 @@ pub type World {
   claim @warning.message == 0
     or (not @station.trial.sealed.has(@station.visit.guests)
       and @station.trial.progress + @warning.message <= warning.hold_ticks)
+  // No outlook is ever for another design, another commission or other guests.
+  claim every guests, finding in @findings {
+    finding.guests == guests
+      and finding.design == @station.trial.design
+      and finding.commission == @station.commission
+  }
 
 // The fountain has been running for a while when the player walks in.
 const warm_up_ticks = 450
@@ -107,6 +113,9 @@ pub fn World.start_over(edit self, commission: Commission, design: Design) {
 
 // One that comes too late, for a design or a commission that has gone, is thrown away.
 pub fn World.record(edit self, finding: Finding) {
+  // It moves no water, and gives no seal.
+  claim identical(self, World { ..old self, findings: @findings })
+
   if finding.design != @station.trial.design or finding.commission != @station.commission { return }
   @findings[finding.guests] = finding
 }
