@@ -1,5 +1,6 @@
 import ./design { Kind }
 import ./station { Station }
+import ./tour { Tour }
 
 // Receives each delegation in turn, for as long as any of them could need.
 fn after_every_visit(commission: Commission, design: Design) -> Station {
@@ -100,4 +101,35 @@ test "pieces can be added until the commission has no more, and start clear of t
 
   expect design.nozzles.size == commission.nozzles and design.basins.size == commission.basins
   expect commission.visits.all(visit => visit.rugs.all(rug => design.basin_over(rug) is none))
+}
+
+// Boils down what the water and the trial do at every tick of a minute's tour.
+fn fingerprint(commission: Commission, design: Design) -> Int {
+  var station = Station.new(commission, design), guide = Tour {}, digest = 0
+  for _ in 0..3600 {
+    station.step()
+    guide.step(edit station)
+    for figure in [
+      Int(station.visit.guests),
+      Int(station.verdict()),
+      Int(station.report().trend),
+      station.trial.progress,
+      station.trial.sealed.size,
+      station.water.rim_tank,
+      station.water.puddles.sum(),
+    ] {
+      digest = (digest * 31 + figure) % 1_000_000_007
+    }
+  }
+
+  digest
+}
+
+// These were recorded before there was a mop.
+test "a player who never mops gets what they always did, at every tick" {
+  set_time_limit(2m)
+  expect all.map(commission => fingerprint(commission, commission.sketch))
+    == [605344773, 255940601, 589571558, 303529420, 835888232, 652516595, 994168942]
+  expect List.filled_by(all.size - 1, k => fingerprint(all[k + 1], solutions[k + 1]))
+    == [624780991, 815298688, 690878710, 471817398, 14678608, 167304958]
 }
