@@ -81,6 +81,16 @@ pub fn Water.pour(edit self, from: Place, to: Place, most: Size) {
   }
 }
 
+// Sends every puddle to the rim tank.
+pub fn Water.mop(edit self) {
+  claim every depth in @puddles { depth == 0 }
+  claim @rim_tank == old @rim_tank + (old @puddles).sum()
+  claim identical(self, Water { ..old self, rim_tank: @rim_tank, puddles: @puddles })
+
+  @rim_tank += @puddles.sum()
+  @puddles = List.filled(wheel.tile_count, 0)
+}
+
 // Sends a drop from the rim tank into the air. Returns false if the tank is empty.
 pub fn Water.launch(edit self, drop: Drop) -> Bool {
   claim result == (old @rim_tank > 0)

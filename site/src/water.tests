@@ -24,3 +24,14 @@ test "an empty tank launches nothing" {
   expect not water.launch(any_drop)
   expect water.flight.is_empty()
 }
+
+test "a mop sends every puddle to the rim tank, and moves no other water" {
+  var water = Water.new(100)
+  water.pour(:rim_tank, :basin(2), 40)
+  expect water.launch(any_drop)
+  before = copy water
+  water.pour(:rim_tank, :puddle(0), 1)
+  water.pour(:rim_tank, :puddle(119), each(7, total_drops))
+  water.mop()
+  expect water == before and water.rim_tank == 5859
+}
