@@ -57,6 +57,12 @@ pub type Station {
       or (@trial.sealed.is_empty() and @trial.progress == 0)
       or identical(@trial, trial.after_observing(old @trial, @report()))
   }
+  // Water that's moved between ticks has to find its level again, so a mop can't earn a seal.
+  claim every pub method {
+    @tick != old @tick
+      or identical(@water, old @water)
+      or (@tide.marks.is_empty() and @tide.trend != :steady)
+  }
   // All the water that has been thrown since the last change is this design's, at these guests'
   // spin. So whatever changes either one has to move `steady_since`.
   claim every drop in @water.flight {
@@ -147,6 +153,24 @@ pub fn Station.receive(edit self, guests: Delegation) {
 
   // This ends the last guests' run at once, even if the world is paused.
   @trial.observe(@report())
+}
+
+// The jets and the spin are as they were, so this starts no new allowance for a spill.
+pub fn Station.mop(edit self) {
+  claim every depth in @water.puddles { depth == 0 }
+  claim @water.rim_tank == old @water.rim_tank + (old @water.puddles).sum()
+  claim @water.hub_tank == old @water.hub_tank and identical(@water.basins, old @water.basins)
+  claim identical(@water.flight, old @water.flight)
+
+  // The design, the seals and the run are all in the trial, which stays as it was.
+  claim identical(self, Station { ..old self, water: @water, tide: @tide })
+  claim (@tide.trend == :unknown) == (old @tide.trend == :unknown)
+  claim @tide.watched == old @tide.watched
+  claim if (old @water.puddles).sum() == 0 { identical(self, old self) }
+
+  if @water.puddles.sum() == 0 { return }
+  @water.mop()
+  @tide.disturb()
 }
 
 // ## What can be seen

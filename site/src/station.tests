@@ -256,8 +256,7 @@ test "a jet that ran dry has to be whole again before a run can begin" {
 
 // A search found this, in one of some thousands of designs. Its puddle stops a tile short of the
 // rug when it grows from a dry floor, but not when it shrinks from what Trappist's visit left.
-test "guests who come back to a wetter floor take their seal back" {
-  set_time_limit(2m)
+fn back_on_a_wetter_floor() -> Station {
   design = Design {
     nozzles: jets([
       (68, -20, 47), (69, -26, 66), (69, -10, 32), (64, 66, 78), (95, 23, 44), (63, 25, 36),
@@ -272,7 +271,109 @@ test "guests who come back to a wetter floor take their seal back" {
   station.run(20)
   expect station.trial.sealed.has(:mars)
   station.receive(:mars)
+  station
+}
+
+test "guests who come back to a wetter floor take their seal back" {
+  set_time_limit(2m)
+  var station = back_on_a_wetter_floor()
   station.run(90)
   expect station.verdict() == :wet
   expect station.report().trend == :steady and not station.trial.sealed.has(:mars)
+}
+
+// ## The mop
+
+// From a mopped floor, this jet's puddle takes 234 ticks to reach a guest on tile 24.
+fn spilling_toward(rug: Tile) -> Station {
+  station_for([party(:earth, rug)], Design { nozzles: [upright] })
+}
+
+// A mop that keeps time with the jets' cycle leaves the water just where it was a cycle before.
+test "mopping keeps a guest dry, but earns no seal for a design that would wet them" {
+  period = each(1, 60, 90, 180)
+  var station = spilling_toward(24)
+  for _ in 0..1800 {
+    station.step()
+    expect station.trial.sealed.is_empty() and not station.is_wet(24)
+    if station.tick % period == 0 { station.mop() }
+  }
+
+  expect station.trial.progress == 359
+  for _ in 0..900 {
+    station.step()
+    expect station.trial.sealed.is_empty()
+  }
+
+  expect station.verdict() == :wet
+}
+
+test "water that had found its level has to find it again after a mop" {
+  var station = spilling_toward(24)
+  station.run(30)
+  expect station.verdict() == :wet and station.report().trend == :steady
+  station.mop()
+  expect station.report().trend == :shifting and not station.is_wet(24)
+  for _ in 0..1800 {
+    station.step()
+    expect station.trial.sealed.is_empty()
+  }
+}
+
+test "a run keeps its progress through a mop, and a good design still earns its seal" {
+  var station = spilling_toward(60)
+  station.run(6)
+  progress = station.trial.progress
+  station.mop()
+  expect progress > 0 and station.trial.progress == progress
+  expect_seal_to_last(edit station)
+}
+
+test "a mop on a dry floor does nothing at all" {
+  var station = station_for([party(:earth, 60)], Design { nozzles: [upright], basins: [14] })
+  station.run(each(0, 5, 8, 12))
+  before = copy station
+  station.mop()
+  expect station == before
+}
+
+test "a guest who has just been splashed is still wet after a mop" {
+  var station = spilling_toward(13)
+  station.run(12)
+  station.mop()
+  expect station.water.puddles.sum() == 0 and station.verdict() == :wet
+}
+
+test "a mop neither ends the time that sealed guests allow for a spill, nor adds to it" {
+  set_time_limit(2m)
+  var station = back_on_a_wetter_floor()
+  while not station.is_settled() { station.step() }
+  for _ in 0..360 {
+    station.mop()
+    expect station.report().trend == :unknown and station.trial.sealed.has(:mars)
+    station.step()
+  }
+
+  expect station.report().trend == :shifting
+}
+
+type Gap = Int where 0 <= it <= 800
+type Gaps = List<Gap> where 1 <= it.size <= 4
+
+test "however the floor was mopped on the way to a seal, the seal lasts" (
+  nozzles: Jets,
+  basins: Basins,
+  guests: Delegation,
+  gaps: Gaps,
+) {
+  set_time_limit(3m)
+  design = Design { nozzles, basins }
+  var station = station_for([empty_room(guests, design)], design)
+  for gap in gaps {
+    for _ in 0..gap { station.step() }
+    if station.has_passed() { return }
+    station.mop()
+  }
+
+  expect_seal_to_last(edit station)
 }

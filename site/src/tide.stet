@@ -34,8 +34,15 @@ fn mark_of(tick: Int, water: Water) -> Mark {
   }
 }
 
-// It keeps two marks, since a few fountains only repeat every other cycle.
-pub type Tide { pub readonly trend: Trend = :unknown, pub readonly marks: List<Mark> = [] }
+// It keeps two marks, since a few fountains only repeat every other cycle. `watched` counts the
+// ticks for which the trend has been unknown.
+pub type Tide {
+  pub readonly trend: Trend = :unknown,
+  pub readonly marks: List<Mark> = [],
+  pub readonly watched: Int = 0,
+}
+  // Sealed guests allow for a spill while the trend is unknown, so nothing may prolong that.
+  claim @trend != :unknown or @watched <= 360
 
 pub fn Tide.new() -> Tide { Tide {} }
 
@@ -46,21 +53,33 @@ pub fn Tide.watch(edit self, tick: Int, water: Water) {
   }
 
   claim if old @trend == :steady { @trend == :steady }
+  claim if @trend == :unknown { old @trend == :unknown and @watched == old @watched + 1 }
   claim every mark in @marks {
     (old @marks).has(mark) or (mark.tick == tick and stands_at(mark, water))
   }
 
   if @trend == :steady { return }
+  if @trend == :unknown { @watched += 1 }
+  if @watched > 2 * cycle_ticks { @trend = :shifting }
   if @marks.last() is some(last) and tick - last.tick < cycle_ticks { return }
 
   if @marks.any(mark => mark.is_repeated(tick, water)) {
     @trend = :steady
   } else if @marks.size == 2 {
-    @trend = :shifting
     _ = @marks.remove(0)
   }
 
   @marks.push(mark_of(tick, water))
+}
+
+// Call this when water is moved by hand. Where it stood before says nothing of what the jets and
+// the drains will do with it now, so it has to find its level again.
+pub fn Tide.disturb(edit self) {
+  claim @marks.is_empty() and @trend != :steady
+  claim (@trend == :unknown) == (old @trend == :unknown) and @watched == old @watched
+
+  @marks.clear()
+  if @trend == :steady { @trend = :shifting }
 }
 
 fn Mark.is_repeated(self, tick: Int, water: Water) -> Bool {

@@ -29,3 +29,23 @@ test "a puddle that creeps along without growing isn't steady" {
   tide.watch(180, water)
   expect tide.trend != :steady
 }
+
+// The water never moves, but is disturbed just after each of these ticks.
+fn changes_of_trend(disturbances: List<Int>) -> List<(Int, Trend)> {
+  var tide = Tide.new(), changes = List<(Int, Trend)>()
+  for tick in 0..1000 {
+    before = tide.trend
+    tide.watch(tick, Water.new(0))
+    if disturbances.has(tick) { tide.disturb() }
+    if tide.trend != before { changes.push((tick, tide.trend)) }
+  }
+
+  changes
+}
+
+test changes_of_trend {
+  []              => [(180, :steady)]
+  [0]             => [(181, :steady)]
+  [100, 200, 300] => [(360, :shifting), (481, :steady)]
+  [200]           => [(180, :steady), (200, :shifting), (381, :steady)]
+}
