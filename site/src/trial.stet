@@ -48,6 +48,7 @@ pub type Trial {
   pub readonly guests: Delegation? = none,
   pub readonly progress: Progress = 0,
 }
+  claim @progress < run_ticks or (@guests is some(them) and @sealed.has(them))
 
 pub fn Trial.new(design: Design) -> Trial {
   claim result.design == design and result.sealed.is_empty() and result.progress == 0
@@ -57,7 +58,7 @@ pub fn Trial.new(design: Design) -> Trial {
 
 pub fn Trial.observe(edit self, report: Report) {
   spec so_far = if old @guests == report.guests { old @progress } else { 0 }
-  spec most = if report.trend == :steady { run_ticks } else { run_ticks - 1 }
+  spec most = if report.trend == :steady or so_far == run_ticks { run_ticks } else { run_ticks - 1 }
   spec is_let_down = not report.are_guests_dry and report.trend != :unknown
 
   claim @design == old @design and @guests == report.guests
@@ -71,8 +72,13 @@ pub fn Trial.observe(edit self, report: Report) {
       }
   }
 
+  // Only steady water ever earns a seal.
+  claim report.trend == :steady or every delegation in @sealed { (old @sealed).has(delegation) }
+
   if @guests != report.guests { (@guests, @progress) = (report.guests, 0) }
-  limit = if report.trend == :steady { run_ticks } else { run_ticks - 1 }
+
+  // A run that has ended stays ended after a mop, or the guests would applaud it twice.
+  limit = if report.trend == :steady or @progress == run_ticks { run_ticks } else { run_ticks - 1 }
   @progress = if report.verdict() == :going_well { min(@progress + 1, limit) } else { 0 }
   if @progress == run_ticks { _ = @sealed.add(report.guests) }
 

@@ -22,6 +22,17 @@ test "a run can't end until the water is steady, and then needn't start again" {
   expect trial.sealed == Set.of([Delegation.mars])
 }
 
+test "a run that has ended stays ended while the water shifts, unless a tick goes badly" {
+  shifting = Report { ..good(:mars), trend: :shifting }
+  var trial = Trial.new(Design {})
+  trial.observe_for(360, good(:mars))
+  trial.observe(shifting)
+  expect trial.progress == 360
+  trial.observe(Report { ..shifting, are_guests_dry: false })
+  trial.observe_for(1000, shifting)
+  expect trial.sealed.is_empty() and trial.progress == 359
+}
+
 test "one bad tick starts the run again" {
   (bad, verdict) = each(
     (Report { ..good(:mars), are_guests_dry: false }, Verdict.wet),

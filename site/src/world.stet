@@ -102,6 +102,15 @@ pub fn World.invite(edit self, guests: Delegation) {
   if @station.visit.guests != before { @warning = Warning.new(@station) }
 }
 
+// The warning still waits for its dry second, and the outlooks are still for this design.
+pub fn World.mop(edit self) {
+  claim identical(self, World { ..old self, station: @station })
+  claim identical(@station.trial, old @station.trial)
+  claim every depth in @station.water.puddles { depth == 0 }
+
+  @station.mop()
+}
+
 // Takes up another commission, and goes on watching in the same way.
 pub fn World.start_over(edit self, commission: Commission, design: Design) {
   World { station, mood, warning, .. } = World.new(commission, design)

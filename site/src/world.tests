@@ -66,6 +66,7 @@ type Step =
   | replace(Design)
   | invite(Delegation)
   | start_over
+  | mop
 
 type Steps = List<Step> where it.size <= 8
 
@@ -82,6 +83,7 @@ fn follow(edit world: World, steps: [Step]) {
       :replace(other) => world.redesign(other)
       :invite(others) => world.invite(others)
       :start_over => world.start_over(copy world.station.commission, design)
+      :mop => world.mop()
     }
 
     has_changed = world.station.trial.design != design or world.station.visit.guests != guests
@@ -142,6 +144,33 @@ test "a step that changes nothing leaves the warning up, and any other ends it" 
   )
   var world = World.new(open_to_all(), lapping(108))
   follow(edit world, seconds(15) + steps + seconds(8))
+}
+
+test "after a mop, the warning still waits for its dry second" {
+  var world = World.new(commissions.all[1], lapping(109))
+  while world.station.verdict() != :wet { world.play(1) }
+  follow(edit world, [Step.mop, :pause(200), :play(60)])
+  expect world.verdict() == :wet and world.looks_wet(15) and not world.station.is_wet(15)
+  world.play(1)
+  expect world.verdict() == :lantern_dark and not world.looks_wet(15)
+}
+
+test "a mop doesn't cut the applause short, or put off the next guests" {
+  banquet = commissions.all[6]
+  var world = World.new(banquet, banquet.sketch)
+  world.invite(:trappist)
+  while world.tour.applause < 10 { world.play(1) }
+  expect world.station.water.puddles.sum() > 0
+
+  var mopped = copy world
+  for _ in 0..200 {
+    mopped.mop()
+    mopped.play(1)
+    world.play(1)
+    expect mopped.tour == world.tour and mopped.station.trial == world.station.trial
+  }
+
+  expect mopped.station.visit.guests == :mars
 }
 
 test "the guest whose rug a puddle laps at looks wet throughout, and the umbrellas stay up" {
