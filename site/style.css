@@ -127,8 +127,13 @@ html, body, .embassy { background: var(--night); }
 /* ## Workshop */
 
 .can-grab { cursor: grab; }
-.add { flex: 1; padding-inline: 0.5rem; }
+.add { flex: 1; padding-inline: 0.25rem; }
 .spare { min-width: 1.3rem; border-radius: 1rem; color: var(--night); background: var(--brass); font-weight: 700; }
+
+/* A touch screen's buttons are larger, so these narrow where the panel has no room for them all. */
+.actions { min-width: 0; }
+.actions button { flex-shrink: 1; min-width: 0; }
+
 .slider { grid-template-columns: auto 1fr; gap: 0.1rem; margin: 0; font-size: 0.8rem; }
 .slider .reading { color: var(--faint); font-weight: 400; text-align: right; }
 .slider input { grid-column: 1 / -1; width: 100%; }

@@ -78,7 +78,9 @@ view Page() {
         <gauges.SpinGauge/>
         <workshop.HubPump/>
         <gauges.WaterGauge/>
-        <div class="toolbar"><workshop.HistoryButtons/><gauges.PaceButtons/></div>
+        <div class="toolbar actions">
+          <workshop.HistoryButtons/><workshop.MopButton/><gauges.PaceButtons/>
+        </div>
       </section>
     </aside>
     <tooltips.Tooltips/>

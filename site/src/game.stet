@@ -83,6 +83,13 @@ pub fn toggle_pace(pace: Pace) {
 
 pub fn invite(guests: Delegation) { @world.invite(guests) }
 
+pub fn mop() {
+  claim identical(@world.station.trial, old @world.station.trial)
+  claim never uses Storage
+
+  @world.mop()
+}
+
 pub fn set_touring(is_on: Bool) { @world.tour.is_on = is_on }
 
 pub fn look_from(viewpoint: Viewpoint) {

@@ -16,6 +16,7 @@ type Order =
   | remove
   | undo
   | redo
+  | mop
   | help
 
 const commands: List<Command<Order>> = [
@@ -29,6 +30,7 @@ const commands: List<Command<Order>> = [
   Command { id: :remove, label: "Remove it", keys: "backspace" },
   Command { id: :undo, label: "Undo", keys: "mod+z" },
   Command { id: :redo, label: "Redo", keys: "mod+shift+z" },
+  Command { id: :mop, label: "Mop", keys: "m" },
   Command { id: :pace(:paused), label: "Pause", keys: "p" },
   Command { id: :pace(:fast), label: "Fast forward", keys: "q" },
   Command { id: :help, label: "How to play", keys: "?" },
@@ -48,6 +50,7 @@ pub fn press(event: KeyEvent) {
     :remove => editor.remove_selected()
     :undo => editor.undo()
     :redo => editor.redo()
+    :mop => game.mop()
     :help => @is_open = true
   }
 }
@@ -91,6 +94,9 @@ view Rules() {
     </p>
     <p>
       "Puddles spread until they drain or reach a basin. A basin can take three jets, and the hub can take any number. Water that is pumped to the hub speeds the wheel up, and guests put up with 2% either way."
+    </p>
+    <p>
+      "The mop sends every puddle to the rim tank at once, and leaves your design and its seals as they are. The jets go on, so a puddle can form again, and guests wait to see how far it spreads before they give a seal."
     </p>
   </div>
 }

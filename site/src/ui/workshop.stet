@@ -2,6 +2,7 @@
 import icons { Icon }
 import ../design { Kind, Lean, Nozzle, Percent, Piece, Speed }
 import ../editor
+import ../game
 import ../wheel { Way }
 
 pub view Workbench() {
@@ -149,5 +150,11 @@ pub view HistoryButtons() {
     on.click={editor.reset()}
   >
     <Icon name={icons.eraser}/>
+  </button>
+}
+
+pub view MopButton() {
+  <button class="ghost icon" aria-label="Mop" data-tip="Mop" on.click={game.mop()}>
+    <Icon name={icons.mop}/>
   </button>
 }
