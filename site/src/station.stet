@@ -166,6 +166,7 @@ pub fn Station.mop(edit self) {
   claim identical(self, Station { ..old self, water: @water, tide: @tide })
   claim (@tide.trend == :unknown) == (old @tide.trend == :unknown)
   claim @tide.watched == old @tide.watched
+  claim if @has_wet_seal() { old @has_wet_seal() }
   claim if (old @water.puddles).sum() == 0 { identical(self, old self) }
 
   if @water.puddles.sum() == 0 { return }
@@ -232,6 +233,15 @@ pub fn Station.verdict(self) -> Verdict {
   if report.verdict() == :wet and is_excused { :settling } else { report.verdict() }
 }
 
+// Whether these guests have kept their seal while they're wet, with no spill to allow for.
+pub spec fn Station.has_wet_seal(self) -> Bool {
+  @trial.sealed.has(@visit.guests)
+    and @tide.trend != :unknown
+    and @tick > @steady_since + 90
+    and (every drop in @water.flight { drop.launched_at > @steady_since + 90 })
+    and any rug in @visit.rugs { @is_wet(rug) }
+}
+
 pub fn Station.has_passed(self) -> Bool {
   claim result == every visit in @commission.visits { @trial.sealed.has(visit.guests) }
 
@@ -273,6 +283,7 @@ pub fn Station.step(edit self) {
 
   // Guests who are getting wet have no seal on this design.
   claim @verdict() != :wet or not @trial.sealed.has(@visit.guests)
+  claim not @has_wet_seal()
 
   // The water only counts as steady once it's back at a mark. Each mark shows where it really
   // stood, and none outlasts a change.

@@ -25,6 +25,8 @@ pub type World {
   claim @warning.message == 0
     or (not @station.trial.sealed.has(@station.visit.guests)
       and @station.trial.progress + @warning.message <= warning.hold_ticks)
+  // Nor does an empty tank hide such a guest, whom a mop would bring to light by filling it.
+  claim not @station.has_wet_seal()
   // No outlook is ever for another design, another commission or other guests.
   claim every guests, finding in @findings {
     finding.guests == guests
@@ -40,6 +42,7 @@ pub fn World.new(commission: Commission, design: Design) -> World {
   for _ in 0..warm_up_ticks {
     invariant station.verdict() != :wet
       or (station.trial.progress == 0 and not station.trial.sealed.has(station.visit.guests))
+    invariant not station.has_wet_seal()
 
     station.step()
   }
