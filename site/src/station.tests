@@ -189,7 +189,8 @@ fn empty_room(guests: Delegation, design: Design) -> Visit {
 }
 
 // A guest could have stood on any tile that the run left dry. So this tries every rug at once.
-fn expect_seal_to_last(edit station: Station) {
+// `mop_at` counts the ticks from the seal.
+fn expect_seal_to_last(edit station: Station, mop_at: Int? = none) {
   var last_wet = List.filled(120, -1000)
   while not station.has_passed() {
     station.step()
@@ -201,7 +202,8 @@ fn expect_seal_to_last(edit station: Station) {
   }
 
   left_dry = List.filled_by(120, k => k).filter(tile => last_wet[tile] <= station.tick - 360)
-  for _ in 0..1500 {
+  for tick in 0..1500 {
+    if mop_at == tick { station.mop() }
     station.step()
     expect left_dry.all(tile => station.water.puddles[tile] == 0)
     expect station.trial.progress == 360
@@ -376,4 +378,16 @@ test "however the floor was mopped on the way to a seal, the seal lasts" (
   }
 
   expect_seal_to_last(edit station)
+}
+
+test "a puddle that's mopped after the seal grows back no wider" (
+  nozzles: Jets,
+  basins: Basins,
+  guests: Delegation,
+  beat: Beat,
+) {
+  set_time_limit(3m)
+  design = Design { nozzles, basins }
+  var station = station_for([empty_room(guests, design)], design)
+  expect_seal_to_last(edit station, mop_at: beat)
 }
