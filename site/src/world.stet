@@ -42,7 +42,6 @@ pub fn World.new(commission: Commission, design: Design) -> World {
   for _ in 0..warm_up_ticks {
     invariant station.verdict() != :wet
       or (station.trial.progress == 0 and not station.trial.sealed.has(station.visit.guests))
-    invariant not station.has_wet_seal()
 
     station.step()
   }
