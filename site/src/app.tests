@@ -351,6 +351,83 @@ test "random clicking never breaks the page" {
   expect ledger(tab)[5] == 6000
 }
 
+// ## Fingers on the wheel
+
+type Pixel = (F64, F64)
+
+fn open_touch_screen(width: Int = 390, height: Int = 844) -> BrowserTab {
+  tab = open_blank_tab()
+  tab.add_touch_screen()
+  tab.resize(width, height)
+  tab.set_frame_rate(10)
+  tab.visit("/")
+  tab
+}
+
+fn land(tab: BrowserTab, at: Pixel, finger: Int = 1) {
+  tab.finger_down(css("canvas"), at.0, at.1, finger: finger)
+}
+
+fn slide(tab: BrowserTab, to: Pixel, finger: Int = 1) {
+  tab.finger_move(css("canvas"), to.0, to.1, finger: finger)
+}
+
+fn drag_finger(tab: BrowserTab, from: Pixel, to: Pixel) {
+  land(tab, from)
+  slide(tab, to)
+  tab.finger_up()
+}
+
+// Where the first puzzle's nozzle and basin are.
+fn both_places(tab: BrowserTab) -> List<Text> {
+  var places = List<Text>()
+  for piece in ["Nozzle 1", "Basin 1"] {
+    select(tab, piece)
+    places.push(readings(tab)[0])
+  }
+
+  places
+}
+
+test "on a phone, the first puzzle's basin is dragged by its dot, and its nozzle by its joint" {
+  set_time_limit(2m)
+  tab = open_touch_screen()
+  tab.type("Commission", "2. Wide of the mark")
+  drag_finger(tab, (278.0, 339.0), (119.0, 343.0))
+  expect both_places(tab) == ["330°", "27°"]
+  expect becomes_true(15s, () => tab.is_visible("This design has passed."))
+
+  tab.click("Undo")
+  drag_finger(tab, (272.0, 328.0), (195.0, 349.0))
+  expect both_places(tab) == ["0°", "330°"]
+}
+
+test "the dot takes that basin on a smaller screen and a larger one, and in a low window" {
+  set_time_limit(2m)
+  (width, height, is_finger) = each((320, 640, true), (820, 1180, true), (1280, 560, false))
+  tab = if is_finger { open_touch_screen() } else { open_page() }
+  tab.resize(width, height)
+  tab.type("Commission", "2. Wide of the mark")
+  if is_finger {
+    drag_finger(tab, pixel_above(tab, 110.0, -0.25), pixel_above(tab, 9.0, -0.25))
+  } else {
+    drag(tab, (110.0, -0.25), (9.0, -0.25))
+  }
+
+  expect both_places(tab) == ["330°", "27°"]
+}
+
+test "on a phone, a slow nozzle is moved by its joint, and aimed by its handle" {
+  set_time_limit(2m)
+  tab = open_touch_screen()
+  tab.type("Commission", "3. Two homes")
+  tab.type("Speed", "20")
+  drag_finger(tab, pixel_above(tab, 110.0, 0.55), pixel_above(tab, 0.0, 0.55))
+  expect readings(tab) == ["0°", "straight up", "2.0 m/s", "50% full"]
+  drag_finger(tab, pixel_above(tab, 0.0, 1.65), pixel_above(tab, 0.0, 3.65))
+  expect readings(tab) == ["0°", "straight up", "10.0 m/s", "50% full"]
+}
+
 // ## The arrow keys on the Place slider
 
 // The selected piece's place after each press.
