@@ -8,6 +8,13 @@ import ./wheel { Point }
 const handle_stub = 0.6
 const handle_meters_per_speed = 0.025
 
+// How far above the floor a nozzle's foot ends, and a basin's dot is.
+const foot_height = 0.4
+pub const dot_height = -0.25
+
+// All of a joint, a dot or a handle is within reach, however far the view is zoomed in.
+const knob_radius = 0.16
+
 // A `body` grip keeps the piece `offset` radians from the pointer, so that it doesn't jump.
 pub type Grip = handle(Size) | body(Piece, offset: F64)
 
@@ -22,29 +29,33 @@ pub fn handle_of(nozzle: Nozzle) -> Point {
   joint_of(nozzle) + aim * (handle_stub + F64(nozzle.speed) * handle_meters_per_speed)
 }
 
-// What is within `reach` meters of the point. Only the selected nozzle has a handle, and a nozzle
-// comes before the basin that it stands in.
+// The nearest thing that is within `reach` meters of the point. Only the selected nozzle has a
+// handle.
 pub fn at(point: Point, reach: F64, design: Design, selected: Piece?) -> Grip? {
-  if selected is some(piece) and piece.kind == :nozzle {
-    if (handle_of(design.nozzles[piece.index]) - point).length() <= reach {
-      return :handle(piece.index)
-    }
+  var grips = List<Grip>()
+  if selected is some(piece) and piece.kind == :nozzle { grips.push(:handle(piece.index)) }
+  for piece in design.pieces() {
+    offset = wheel.angle_between(wheel.bearing_of(point), bearing_of(piece, design))
+    grips.push(:body(piece, offset))
   }
 
-  near = design.pieces().filter(piece => distance_to(piece, point, design) <= reach)
-  piece = try near.min_by(piece => (piece.kind == :basin, distance_to(piece, point, design)))
-  :body(piece, offset: wheel.angle_between(wheel.bearing_of(point), bearing_of(piece, design)))
+  nearest = try grips.min_by(grip => grip.distance_to(point, design))
+  if nearest.distance_to(point, design) <= max(reach, knob_radius) { nearest } else { none }
 }
 
 fn bearing_of(piece: Piece, design: Design) -> F64 { wheel.bearing_of_tile(design.tile_of(piece)) }
 
-fn distance_to(piece: Piece, point: Point, design: Design) -> F64 {
-  bearing = bearing_of(piece, design)
-  if piece.kind == :nozzle { return (wheel.point_at(bearing, 0.4) - point).length() }
+// A nozzle is held between its foot and its joint, and a basin anywhere along its bowl.
+fn Grip.distance_to(self, point: Point, design: Design) -> F64 {
+  (bearing, half_width) = (bearing_of(@piece(), design), F64(basin_reach) * wheel.tile_angle)
+  closest = match self {
+    :handle(index) => handle_of(design.nozzles[index])
+    :body(piece, _) if piece.kind == :nozzle =>
+      wheel.point_at(bearing, wheel.height_of(point).clamp(foot_height, drop.mouth_height))
+    :body(_, offset) => wheel.point_at(bearing - offset.clamp(-half_width, half_width), dot_height)
+  }
 
-  half_width = F64(basin_reach) * wheel.tile_angle
-  along = wheel.angle_between(bearing, wheel.bearing_of(point)).clamp(-half_width, half_width)
-  (wheel.point_at(bearing + along, -0.2) - point).length()
+  (closest - point).length()
 }
 
 pub fn Grip.piece(self) -> Piece {

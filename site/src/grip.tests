@@ -10,7 +10,7 @@ fn piece_at(point: Point, selected: Piece?) -> Piece? {
   at(point, 0.5, pair, selected).map(grip => grip.piece())
 }
 
-test "a nozzle is gripped before its basin, and its handle only while it's selected" {
+test "a nozzle in a basin is gripped by its foot, and by its handle only while it's selected" {
   expect piece_at(above(30, 0.1), none) == the_nozzle
   expect piece_at(above(34, 0.0), none) == the_basin
   expect piece_at(above(36, 0.0), none) is none

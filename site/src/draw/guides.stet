@@ -47,7 +47,7 @@ pub fn marks(commission: Commission, design: Design, selected: Piece?) -> List<M
     :nozzle => add_handle(edit all, design.nozzles[piece.index])
     :basin => all.push(
       dot(
-        wheel.point_at(wheel.bearing_of_tile(design.basins[piece.index]), -0.25),
+        wheel.point_at(wheel.bearing_of_tile(design.basins[piece.index]), grip.dot_height),
         0.15,
         white * 1.2,
       )
