@@ -428,6 +428,58 @@ test "on a phone, a slow nozzle is moved by its joint, and aimed by its handle" 
   expect readings(tab) == ["0°", "straight up", "10.0 m/s", "50% full"]
 }
 
+const one_seal = "Seals: 1 of 5. Any change to the design loses them."
+
+fn open_sealed_phone() -> BrowserTab {
+  tab = open_touch_screen()
+  tab.click("Receive them in turn")
+  expect becomes_true(30s, () => tab.is_visible(one_seal))
+  tab
+}
+
+// This goes by whether the house fountain's top basin is still drawn in the same place.
+fn has_zoomed(tab: BrowserTab) -> Bool { not has_piece_at(tab, 60.0, -0.25) }
+
+test "a pinch with a finger on a basin zooms, and keeps the design and its seal" {
+  set_time_limit(2m)
+  (is_basin_first, slip) = each((true, 0.0), (false, 0.0), (true, 6.0))
+  tab = open_sealed_phone()
+  if not is_basin_first { land(tab, (235.0, 315.0), finger: 2) }
+  land(tab, (195.0, 355.0))
+  if slip > 0.0 { slide(tab, (195.0 - slip, 355.0)) }
+  if is_basin_first { land(tab, (235.0, 315.0), finger: 2) }
+  slide(tab, (155.0, 355.0))
+  slide(tab, (275.0, 275.0), finger: 2)
+  for finger in 1..=2 { tab.finger_up(finger: finger) }
+  expect has_zoomed(tab) and tab.is_disabled("Undo") and tab.is_visible(one_seal)
+  select(tab, "Basin 1")
+  expect readings(tab)[0] == "0°"
+}
+
+test "once a finger has begun to drag, a second one is ignored" {
+  set_time_limit(2m)
+  tab = open_sealed_phone()
+  land(tab, (195.0, 355.0))
+  slide(tab, pixel_above(tab, 5.0, 0.15))
+  expect readings(tab)[0] == "15°"
+  land(tab, (235.0, 315.0), finger: 2)
+  slide(tab, (275.0, 275.0), finger: 2)
+  slide(tab, pixel_above(tab, 7.0, 0.15))
+  for finger in 1..=2 { tab.finger_up(finger: finger) }
+  expect readings(tab)[0] == "21°" and not has_zoomed(tab)
+  tab.click("Undo")
+  expect readings(tab)[0] == "0°" and tab.is_disabled("Undo")
+}
+
+test "a finger that strays 7 pixels only selects a piece, and one that strays 8 drags it" {
+  set_time_limit(2m)
+  (stray, place) = each((7.0, "0°"), (8.0, "3°"))
+  tab = open_touch_screen()
+  drag_finger(tab, (195.0, 355.0), (195.0 - stray, 355.0))
+  expect tab.is_visible("Basin 1") and readings(tab)[0] == place
+  expect tab.is_disabled("Undo") == (place == "0°")
+}
+
 // ## The arrow keys on the Place slider
 
 // The selected piece's place after each press.
@@ -1001,7 +1053,6 @@ test "mopping a flood fills the empty rim tank" {
 
 test "a seal stays when the puddle between its rugs is mopped" {
   set_time_limit(2m)
-  one_seal = "Seals: 1 of 5. Any change to the design loses them."
   tab = open_page()
   tab.type("Commission", "7. State banquet")
   for control in ["Receive them in turn", "Invite Trappist"] { tab.click(control) }
