@@ -480,6 +480,78 @@ test "a finger that strays 7 pixels only selects a piece, and one that strays 8 
   expect tab.is_disabled("Undo") == (place == "0°")
 }
 
+// All that zooming and scrolling have to leave alone, with the selection and the viewpoint.
+fn work_of(tab: BrowserTab) -> (Text?, List<Text>, Int) {
+  shown = css(".workshop h2, .reading, .outcome, .segmented [aria-pressed=true]")
+  (tab.stored(:local, "portfolio"), tab.texts(shown), tab.count(css(".actions :disabled")))
+}
+
+// Where a finger can land in Wide of the mark, on a phone.
+table Spot | x: F64 | y: F64 {
+  dot      | 278.0  | 339.0
+  joint    | 272.0  | 328.0
+  handle   | 240.0  | 272.0
+  air      | 150.0  | 250.0
+  panel    | 200.0  | 396.0
+}
+
+type Wobble = Int where -5 <= it <= 5
+type Ending = first_lifts | second_lifts | interrupted
+
+fn expect_pinch_to_leave_work(first: Spot, second: Spot, wobble: (Wobble, Wobble), ending: Ending) {
+  tab = open_touch_screen()
+  tab.click("Pause")
+  tab.type("Commission", "2. Wide of the mark")
+  select(tab, "Nozzle 1")
+  tab.press("o")
+  before = work_of(tab)
+  always(
+    () => work_of(tab) == before,
+    () => {
+      for finger, spot in [first, second] {
+        if spot == :panel {
+          tab.finger_down(css(".embassy"), spot.x, spot.y, finger: finger + 1)
+        } else {
+          land(tab, (spot.x + F64(finger), spot.y), finger: finger + 1)
+        }
+
+        if finger == 0 {
+          slide(tab, (first.x + F64(wobble.0), first.y + F64(wobble.1)))
+        }
+      }
+
+      slide(tab, (20.0, first.y))
+      slide(tab, (370.0, second.y), finger: 2)
+      if ending == :interrupted { return tab.cancel_touch() }
+      (lifted, left) = if ending == :first_lifts { (1, 2) } else { (2, 1) }
+      tab.finger_up(finger: lifted)
+      slide(tab, (100.0, 300.0), finger: left)
+      tab.finger_up(finger: left)
+    },
+  )
+
+  // The dot and the handle can't both be where they were, if the picture has zoomed.
+  if first != :panel and second != :panel {
+    expect not (has_piece_at(tab, 110.0, -0.25) and has_piece_at(tab, 110.0, 4.5))
+  }
+}
+
+test "wherever two fingers land and however they leave, their pinch changes only the view" (
+  first: Spot,
+  second: Spot,
+  wobble: (Wobble, Wobble),
+  ending: Ending,
+) {
+  set_time_limit(5m)
+  expect_pinch_to_leave_work(first, second, wobble, ending)
+}
+
+test "nor is a piece moved by a pinch that has its other finger off the wheel" {
+  set_time_limit(2m)
+  (first, second) = each((Spot.dot, Spot.panel), (Spot.panel, Spot.dot))
+  expect_pinch_to_leave_work(first, second, (0, 0), :first_lifts)
+}
+
 // ## The arrow keys on the Place slider
 
 // The selected piece's place after each press.
