@@ -8,6 +8,7 @@ import ./draw/guides
 import ./draw/scene
 import ./editor
 import ./game
+import ./ui/fingers
 import ./ui/gauges
 import ./ui/help
 import ./ui/reception { Reception }
@@ -66,7 +67,7 @@ task play {
 }
 
 view Page() {
-  <main class="embassy dark" on.keydown={help.press(event)}>
+  <main class="embassy dark" on.keydown={help.press(event)} on.pointerdown={fingers.notice(event)}>
     <stage.Stage>
       if @has_gpu == false { <p class="alert">"This page needs WebGPU."</p> }
     </stage.Stage>

@@ -437,8 +437,10 @@ fn open_sealed_phone() -> BrowserTab {
   tab
 }
 
-// This goes by whether the house fountain's top basin is still drawn in the same place.
-fn has_zoomed(tab: BrowserTab) -> Bool { not has_piece_at(tab, 60.0, -0.25) }
+// These three of the house fountain's basins are only all in their places if the whole wheel is.
+fn has_zoomed(tab: BrowserTab) -> Bool {
+  not [20.0, 60.0, 100.0].all(tile => has_piece_at(tab, tile, -0.25))
+}
 
 test "a pinch with a finger on a basin zooms, and keeps the design and its seal" {
   set_time_limit(2m)
@@ -480,76 +482,87 @@ test "a finger that strays 7 pixels only selects a piece, and one that strays 8 
   expect tab.is_disabled("Undo") == (place == "0°")
 }
 
+test "from outside, the wheel waits under a resting finger, and turns on if that pinches" {
+  set_time_limit(2m)
+  tab = open_touch_screen()
+  tab.type("Commission", "2. Wide of the mark")
+  tab.press_in(css("canvas"), "o")
+  land(tab, (278.0, 339.0))
+  wait(2s)
+  if each(true, false) {
+    slide(tab, (119.0, 343.0))
+    expect tab.is_visible("Basin 1") and readings(tab)[0] == "27°"
+    expect tab.attribute("Floor", "aria-pressed") == "true"
+  } else {
+    land(tab, (235.0, 315.0), finger: 2)
+    for finger in 1..=2 { tab.finger_up(finger: finger) }
+    expect tab.attribute("Outside", "aria-pressed") == "true" and has_piece_at(tab, 110.0, -0.25)
+    wait(2s)
+    expect not has_piece_at(tab, 110.0, -0.25)
+  }
+}
+
+test "a finger that rests on a piece which is then removed takes nothing" {
+  set_time_limit(2m)
+  tab = open_touch_screen()
+  select(tab, "Basin 6")
+  land(tab, pixel_above(tab, 100.0, -0.25))
+  tab.press("backspace")
+  before = work_of(tab)
+  slide(tab, (195.0, 355.0))
+  tab.finger_up()
+  expect work_of(tab) == before and tab.texts(css(".spare")) == ["3", "1"]
+}
+
 // All that zooming and scrolling have to leave alone, with the selection and the viewpoint.
 fn work_of(tab: BrowserTab) -> (Text?, List<Text>, Int) {
   shown = css(".workshop h2, .reading, .outcome, .segmented [aria-pressed=true]")
   (tab.stored(:local, "portfolio"), tab.texts(shown), tab.count(css(".actions :disabled")))
 }
 
-// Where a finger can land in Wide of the mark, on a phone.
+// Where a finger can land in Open house, on a phone, while Nozzle 1 is selected.
 table Spot | x: F64 | y: F64 {
-  dot      | 278.0  | 339.0
-  joint    | 272.0  | 328.0
-  handle   | 240.0  | 272.0
+  dot      | 195.0  | 362.0
+  joint    | 105.0  | 319.0
+  handle   | 160.0  | 317.0
   air      | 150.0  | 250.0
-  panel    | 200.0  | 396.0
+  panel    | 200.0  | 440.0
 }
 
-type Wobble = Int where -5 <= it <= 5
 type Ending = first_lifts | second_lifts | interrupted
 
-fn expect_pinch_to_leave_work(first: Spot, second: Spot, wobble: (Wobble, Wobble), ending: Ending) {
+// Each is just under 8 pixels.
+const wobbles: List<Pixel> = [(-7.9, 0.0), (5.5, 5.5), (0.0, -7.9), (7.9, 0.0)]
+
+fn pinch(tab: BrowserTab, first: Spot, second: Spot, wobble: Pixel, ending: Ending) {
+  tab.finger_down(css(".embassy"), first.x, first.y)
+  slide(tab, (first.x + wobble.0, first.y + wobble.1))
+  tab.finger_down(css(".embassy"), second.x + 1.0, second.y, finger: 2)
+  slide(tab, (20.0, first.y))
+  slide(tab, (370.0, second.y), finger: 2)
+  if ending == :interrupted { return tab.cancel_touch() }
+  (lifted, left) = if ending == :first_lifts { (1, 2) } else { (2, 1) }
+  tab.finger_up(finger: lifted)
+  slide(tab, (100.0, 300.0), finger: left)
+  tab.finger_up(finger: left)
+}
+
+test "wherever two fingers land and however they leave, their pinch changes only the view" {
+  set_time_limit(3m)
+  first = Spot.all[each(0..Spot.all.size)]
   tab = open_touch_screen()
-  tab.click("Pause")
-  tab.type("Commission", "2. Wide of the mark")
-  select(tab, "Nozzle 1")
-  tab.press("o")
+  for key in ["p", "s", "o"] { tab.press(key) }
   before = work_of(tab)
-  always(
-    () => work_of(tab) == before,
-    () => {
-      for finger, spot in [first, second] {
-        if spot == :panel {
-          tab.finger_down(css(".embassy"), spot.x, spot.y, finger: finger + 1)
-        } else {
-          land(tab, (spot.x + F64(finger), spot.y), finger: finger + 1)
-        }
+  for second in Spot.all {
+    turn = Int(first) + Int(second)
+    always(
+      () => work_of(tab) == before,
+      () => pinch(tab, first, second, wobbles[turn % wobbles.size], Ending.all[turn % 3]),
+    )
 
-        if finger == 0 {
-          slide(tab, (first.x + F64(wobble.0), first.y + F64(wobble.1)))
-        }
-      }
-
-      slide(tab, (20.0, first.y))
-      slide(tab, (370.0, second.y), finger: 2)
-      if ending == :interrupted { return tab.cancel_touch() }
-      (lifted, left) = if ending == :first_lifts { (1, 2) } else { (2, 1) }
-      tab.finger_up(finger: lifted)
-      slide(tab, (100.0, 300.0), finger: left)
-      tab.finger_up(finger: left)
-    },
-  )
-
-  // The dot and the handle can't both be where they were, if the picture has zoomed.
-  if first != :panel and second != :panel {
-    expect not (has_piece_at(tab, 110.0, -0.25) and has_piece_at(tab, 110.0, 4.5))
+    if first != :panel and second != :panel { expect has_zoomed(tab) }
+    tab.press_in(css("canvas"), "0")
   }
-}
-
-test "wherever two fingers land and however they leave, their pinch changes only the view" (
-  first: Spot,
-  second: Spot,
-  wobble: (Wobble, Wobble),
-  ending: Ending,
-) {
-  set_time_limit(5m)
-  expect_pinch_to_leave_work(first, second, wobble, ending)
-}
-
-test "nor is a piece moved by a pinch that has its other finger off the wheel" {
-  set_time_limit(2m)
-  (first, second) = each((Spot.dot, Spot.panel), (Spot.panel, Spot.dot))
-  expect_pinch_to_leave_work(first, second, (0, 0), :first_lifts)
 }
 
 // ## The arrow keys on the Place slider

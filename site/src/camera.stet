@@ -24,11 +24,12 @@ const easing = 0.06
 pub data Framing { turn: F64 = 0.0, center: Point = vec2(0.0, 0.0), zoom: F64 = 1.0 }
 
 // `detachment` goes from 0.0 for a camera that turns with the wheel, to 1.0 for one that doesn't
-// turn at all.
+// turn at all. While it `is_frozen`, the wheel stays just where it is on the screen.
 pub type Camera {
   pub readonly viewpoint: Viewpoint = :floor,
   pub readonly framing: Framing = Framing {},
   pub readonly detachment: F64 = 0.0,
+  pub is_frozen: Bool = false,
   goal: Framing = Framing {},
 }
 
@@ -45,6 +46,7 @@ pub fn Camera.look_from(edit self, viewpoint: Viewpoint) {
 
 // `spin` is the wheel's, in radians a second, and `guest` is the bearing of the one to stand by.
 pub fn Camera.step(edit self, spin: F64, guest: F64) {
+  if @is_frozen { return }
   if @viewpoint == :guest { @goal.turn = -guest }
   @detachment += ((if @viewpoint == :outside { 1.0 } else { 0.0 }) - @detachment) * easing
 

@@ -104,6 +104,12 @@ pub fn hold_camera() {
   @world.camera.hold_on()
 }
 
+pub fn freeze_camera(is_frozen: Bool) {
+  claim identical(@world.station, old @world.station)
+
+  @world.camera.is_frozen = is_frozen
+}
+
 pub fn move_camera(motion: gestures.Motion, canvas: Point) {
   claim identical(@world.station, old @world.station)
 

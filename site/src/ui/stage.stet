@@ -6,6 +6,7 @@ import ../editor
 import ../game
 import ../grip { Grip }
 import ../wheel { Point }
+import ./fingers
 
 // How near to a piece, in pixels, a press has to be.
 const mouse_reach = 16.0
@@ -17,6 +18,9 @@ pub var screen: HTMLCanvasElement? = none
 var pointers = gestures.Pointers.new()
 var hold: Hold? = none
 var is_over_piece = false
+
+// The press of a finger that is on a piece, and may yet turn out to be a tap, a drag or a pinch.
+var resting: PointerEvent? = none
 
 fn size_of(event: PointerEvent) -> Point { vec2(event.width, event.height) }
 
@@ -30,18 +34,39 @@ fn grip_under(event: PointerEvent) -> Grip? {
   grip.at(point_under(event), reach, editor.design, editor.selected)
 }
 
+// The picture waits meanwhile, so that the piece stays under the finger.
+fn set_resting(landing: PointerEvent?) {
+  @resting = landing
+  game.freeze_camera(landing is not none)
+}
+
+fn take_hold(landing: PointerEvent) {
+  found = grip_under(landing) else return
+  @pointers.cancel(landing)
+  @hold = Hold { grip: found, pointer: landing.id }
+  editor.select(found.piece())
+  game.hold_camera()
+}
+
 fn press(event: PointerEvent) {
   if event.button != 0 or @hold is not none { return }
-  if @pointers.count() == 0 and grip_under(event) is some(found) {
-    @hold = Hold { grip: found, pointer: event.id }
-    editor.select(found.piece())
-    game.hold_camera()
-  } else {
-    @pointers.press(event)
-  }
+  is_on_piece = @pointers.count() == 0 and grip_under(event) is not none
+  if is_on_piece and not event.touch { return take_hold(event) }
+  @pointers.press(event)
+  set_resting(if is_on_piece { event } else { none })
 }
 
 fn move(event: PointerEvent) {
+  if @resting is some(landing) and landing.id == event.id {
+    if fingers.stray(landing, event) is none {
+      _ = @pointers.move(event)
+      return
+    }
+
+    if not fingers.are_several { take_hold(landing) }
+    set_resting(none)
+  }
+
   if @hold is some(held) {
     // A key may have removed the piece in the middle of the drag.
     if held.pointer != event.id or editor.selected != held.grip.piece() { return }
@@ -55,6 +80,11 @@ fn move(event: PointerEvent) {
 }
 
 fn release(event: PointerEvent) {
+  if @resting is some(landing) and landing.id == event.id {
+    take_hold(landing)
+    set_resting(none)
+  }
+
   if @hold?.pointer == event.id {
     @hold = none
     editor.finish()
@@ -84,6 +114,7 @@ pub view Stage(children: view()) {
       on.pointerup={release(event)}
       on.pointercancel={
         @pointers.cancel(event)
+        set_resting(none)
         release(event)
       }
       on.wheel={
