@@ -565,6 +565,50 @@ test "wherever two fingers land and however they leave, their pinch changes only
   }
 }
 
+// ## Fingers on the sliders
+
+const pump = "Pump to the hub"
+
+// Scrolls to a slider, and puts a finger a share of the way along it. Returns where that is.
+fn land_on(tab: BrowserTab, slider: Str, share: F64) -> Pixel {
+  for control in ["Commission", slider] { tab.focus(control) }
+  box = tab.bounding_box(slider)
+  tab.finger_down(slider, box.width * share, box.height / 2.0)
+  (box.x + box.width * share, box.y + box.height / 2.0)
+}
+
+test "a swipe from the pump's track only scrolls, and its knob can still be dragged" {
+  set_time_limit(2m)
+  tab = open_sealed_phone()
+  (x, y) = land_on(tab, pump, 0.85)
+  slide(tab, (x, y + 120.0))
+  tab.finger_up()
+  expect tab.bounding_box(pump).y > y + 60.0
+  expect readings(tab) == ["50% full"] and tab.is_disabled("Undo") and tab.is_visible(one_seal)
+
+  knob = land_on(tab, pump, 0.5)
+  slide(tab, (knob.0 - 80.0, knob.1))
+  expect readings(tab) == ["25% full"]
+  tab.finger_up()
+  expect tab.is_visible("Seals: 0 of 5. Any change to the design loses them.")
+  tab.click("Undo")
+  expect readings(tab) == ["50% full"] and tab.is_disabled("Undo")
+}
+
+test "a tap on a slider's track sets it, and is one step to undo" {
+  set_time_limit(2m)
+  tab = open_touch_screen()
+  for (share, reading) in [(0.85, "87% full"), (0.5, "50% full")] {
+    (x, y) = land_on(tab, pump, share)
+    slide(tab, (x, y + 5.0))
+    tab.finger_up()
+    expect readings(tab) == [reading]
+  }
+
+  tab.click("Undo")
+  expect readings(tab) == ["87% full"]
+}
+
 // ## The arrow keys on the Place slider
 
 // The selected piece's place after each press.
