@@ -609,6 +609,47 @@ test "a tap on a slider's track sets it, and is one step to undo" {
   expect readings(tab) == ["87% full"]
 }
 
+// The corners of each path are measured from where the finger lands. They go up, down and aslant,
+// too short a way to scroll, and after a wobble, and the last one veers off once it's scrolling.
+const swipes: List<List<Pixel>> = [
+  [(0.0, -80.0)], [(0.0, 80.0)], [(-60.0, -70.0)], [(69.0, 70.0)], [(0.0, 10.0)],
+  [(10.0, 0.0), (10.0, 80.0)], [(0.0, 40.0), (-120.0, 40.0)],
+]
+
+// This finds the sliders on the page, so it will try any that's added later.
+test "no swipe up or down, and no pinch, changes anything from any place on any slider" {
+  set_time_limit(3m)
+  share = each(0.1, 0.52, 0.85)
+  tab = open_touch_screen()
+  for key in ["p", "s"] { tab.press(key) }
+  sliders = tab.texts(css("label:has([type=range]) > :first-child"))
+  expect sliders.size == 4 and tab.count(css("[type=range]")) == 4
+  before = work_of(tab)
+  for slider in sliders {
+    knob = tab.value(slider)
+    for path in swipes {
+      (x, y) = land_on(tab, slider, share)
+      for (across, down) in path { slide(tab, (x + across, y + down)) }
+      tab.finger_up()
+      expect work_of(tab) == before and tab.value(slider) == knob
+    }
+
+    (x, y) = land_on(tab, slider, share)
+    tab.finger_down(css("label.slider", showing: slider), 200.0, 4.0, finger: 2)
+    slide(tab, (x - 30.0, y))
+    slide(tab, (330.0, y - 20.0), finger: 2)
+    for finger in 1..=2 { tab.finger_up(finger: finger) }
+    expect work_of(tab) == before and tab.value(slider) == knob
+  }
+
+  // The keys and the mouse work as ever afterward.
+  tab.press_in(pump, "right")
+  expect readings(tab)[3] == "51% full"
+  tab.point_at(pump, 2.0, 12.0)
+  tab.pointer_down()
+  expect readings(tab)[3] == "0% full"
+}
+
 // ## The arrow keys on the Place slider
 
 // The selected piece's place after each press.
