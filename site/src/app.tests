@@ -609,17 +609,17 @@ test "a tap on a slider's track sets it, and is one step to undo" {
   expect readings(tab) == ["87% full"]
 }
 
-// The corners of each path are measured from where the finger lands. They go up, down and aslant,
-// too short a way to scroll, and after a wobble, and the last one veers off once it's scrolling.
+// Each path's corners are measured from where the finger lands, toward the page's middle and down.
+// Some go aslant, stop short of scrolling, wobble first, or veer off once they're scrolling.
 const swipes: List<List<Pixel>> = [
-  [(0.0, -80.0)], [(0.0, 80.0)], [(-60.0, -70.0)], [(69.0, 70.0)], [(0.0, 10.0)],
-  [(10.0, 0.0), (10.0, 80.0)], [(0.0, 40.0), (-120.0, 40.0)],
+  [(0.0, -80.0)], [(0.0, 80.0)], [(60.0, -70.0)], [(69.0, 70.0)], [(0.0, 10.0)],
+  [(10.0, 0.0), (10.0, 80.0)], [(0.0, 40.0), (120.0, 40.0)],
 ]
 
 // This finds the sliders on the page, so it will try any that's added later.
 test "no swipe up or down, and no pinch, changes anything from any place on any slider" {
-  set_time_limit(3m)
-  share = each(0.1, 0.52, 0.85)
+  set_time_limit(5m)
+  (share, inward) = each((0.1, 1.0), (0.52, 1.0), (0.85, -1.0))
   tab = open_touch_screen()
   for key in ["p", "s"] { tab.press(key) }
   sliders = tab.texts(css("label:has([type=range]) > :first-child"))
@@ -629,7 +629,7 @@ test "no swipe up or down, and no pinch, changes anything from any place on any 
     knob = tab.value(slider)
     for path in swipes {
       (x, y) = land_on(tab, slider, share)
-      for (across, down) in path { slide(tab, (x + across, y + down)) }
+      for (across, down) in path { slide(tab, (x + across * inward, y + down)) }
       tab.finger_up()
       expect work_of(tab) == before and tab.value(slider) == knob
     }

@@ -4,6 +4,7 @@ import ../design { Kind, Lean, Nozzle, Percent, Piece, Speed }
 import ../editor
 import ../game
 import ../wheel { Way }
+import ./fingers { SliderTouch }
 
 pub view Workbench() {
   <section>
@@ -107,6 +108,19 @@ pub view HubPump() {
 }
 
 view Slider(label: Str, reading: Str, low: Int, high: Int, at: Int, on.slide: Int, ...input) {
+  var touch: SliderTouch? = none
+
+  fn offer(setting: Int) {
+    if edit @touch is some(finger) and not finger.accept(setting) { return }
+    on.slide(setting)
+  }
+
+  // A finger that scrolls sends no more pointer events, but the browser may still make offers.
+  fn end_touch() {
+    @touch = none
+    editor.finish()
+  }
+
   <label class="slider">
     <span>{label}</span>
     <span class="reading">{reading}</span>
@@ -117,8 +131,14 @@ view Slider(label: Str, reading: Str, low: Int, high: Int, at: Int, on.slide: In
       min={low}
       max={high}
       value={at}
-      on.input={on.slide(value)}
+      on.input={offer(value)}
       on.change={editor.finish()}
+      on.pointerdown={@touch = if event.touch { SliderTouch(event) } else { none }}
+      on.pointermove={if edit @touch is some(finger) { finger.follow(event) }}
+      on.pointercancel={if edit @touch is some(finger) { finger.cancel() }}
+      on.pointerup={if @touch?.tapped() is some(setting) { on.slide(setting) }}
+      on.touchend={end_touch()}
+      on.touchcancel={end_touch()}
       ...
     />
   </label>
