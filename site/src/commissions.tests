@@ -133,3 +133,16 @@ test "a player who never mops gets what they always did, at every tick" {
   expect List.filled_by(all.size - 1, k => fingerprint(all[k + 1], solutions[k + 1]))
     == [624780991, 815298688, 690878710, 471817398, 14678608, 167304958]
 }
+
+// These were recorded before the pump could outdo twelve jets.
+test "the house fountain and each solution pass at the tick that they always did" {
+  set_time_limit(2m)
+  index = each(0..all.size)
+  var station = Station.new(all[index], solutions[index]), guide = Tour {}
+  while not station.has_passed() {
+    station.step()
+    guide.step(edit station)
+  }
+
+  expect station.tick == [5239, 569, 1568, 1934, 2072, 1315, 4998][index]
+}

@@ -163,6 +163,18 @@ test "slow jets can empty the rim tank, and then the display isn't working" {
   expect station.report().verdict() == :tank_empty
 }
 
+// At Kepler's spin these jets' drops reach the hub in bunches, which once kept it from settling.
+test "the hub stays within 60 drops of its setting, however the jets bunch" {
+  nozzles = List.filled_by(each(11, 12), k => Nozzle { tile: 10 * k, lean: -68, speed: 128 })
+  var station = station_for([party(:kepler, 5)], Design { nozzles, hub_percent: 0 })
+  for _ in 0..900 {
+    station.step()
+    expect station.water.hub_tank <= 60
+  }
+
+  expect station.splashes.all(splash => splash.landing == :hub) and station.is_settled()
+}
+
 test "any design can be run, and then swapped for any other" (
   first: Design,
   second: Design,
