@@ -252,8 +252,15 @@ pub fn Station.has_passed(self) -> Bool {
 
 pub fn Station.step(edit self) {
   spec turned = (old @pose()).after(1)
+  spec hub_level = (old @trial.design).hub_level()
 
   claim @tick == old @tick + 1 and identical(@angle, turned.angle.floor_mod(tau))
+
+  // Whatever lands in it, the hub comes nearer to its setting until it's within 60 drops, and then
+  // stays there. It can only fall short for want of water.
+  claim @water.rim_tank == 0
+    or (@water.hub_tank - hub_level).abs() <= 60
+    or (@water.hub_tank - hub_level).abs() < (old @water.hub_tank - hub_level).abs()
 
   // The lantern is lit only by a drop that passes through it, and no hit goes unrecorded.
   claim @lit_until == if @is_lit_by(old @water.flight) { @tick + 40 } else { old @lit_until }
