@@ -5,8 +5,12 @@ import ./visit { Landing }
 import ./water { HubLevel, Place, Water }
 import ./wheel { Tile }
 
-// The pump can keep up even if every nozzle is aimed at the hub.
-const pumped_per_tick = design.max_nozzles
+// This only matches twelve jets that land in the hub, so `relieve_hub` makes up the rest.
+const pumped_per_tick = 12
+
+// Drops that land in the hub come in bunches, which the pump needs a tick or two to clear. That
+// doesn't count as a change of spin.
+pub const hub_slack = 60
 
 // A basin is topped up to this level, so that it never looks empty.
 pub const resting_level = 30
@@ -30,6 +34,15 @@ pub fn pump(edit water: Water, goal: HubLevel) {
   } else {
     water.pour(:hub_tank, :rim_tank, min(water.hub_tank - goal, pumped_per_tick))
   }
+}
+
+// Lets out whatever the pump couldn't keep up with, so that a hub that's too full always ends a
+// tick lower than it was `before`. A bunch may wait in the slack, but only if the pump is faster
+// than all the jets, and so will clear it.
+pub fn relieve_hub(edit water: Water, design: Design, before: HubLevel) {
+  slack = if design.nozzles.size < pumped_per_tick { hub_slack } else { 0 }
+  most = max(design.hub_level() + slack, before - 1)
+  if water.hub_tank > most { water.pour(:hub_tank, :rim_tank, water.hub_tank - most) }
 }
 
 // Where water that reaches this tile goes: into a basin if there's one with room, or else onto the
@@ -57,7 +70,7 @@ pub fn place_for(landing: Landing, water: Water, design: Design) -> Place {
 }
 
 pub fn drain_basins(edit water: Water, design: Design) {
-  claim identical(water.flight, old water.flight)
+  claim identical(water.flight, old water.flight) and water.hub_tank == old water.hub_tank
 
   for slot in 0..water.basins.size {
     level = water.basins[slot]
@@ -73,7 +86,7 @@ pub fn drain_basins(edit water: Water, design: Design) {
 
 // Puddles level out, run into any basin that they reach, and slowly seep away.
 pub fn drain_floor(edit water: Water, design: Design, beat: Beat) {
-  claim identical(water.flight, old water.flight)
+  claim identical(water.flight, old water.flight) and water.hub_tank == old water.hub_tank
 
   for step in 0..wheel.tile_count {
     // Sweeping each way in turn keeps puddles from creeping in one direction.

@@ -5,7 +5,7 @@ import ./commission { Commission }
 import ./delegation { Delegation }
 import ./design { Design, Nozzle }
 import ./drop { Drop, Pose, Throw }
-import ./plumbing
+import ./plumbing { hub_slack }
 import ./spin { Momentum }
 import ./tide { Beat, Tide }
 import ./trial { Report, Trial, Verdict }
@@ -22,10 +22,6 @@ claim tide.cycle_ticks % flutter_ticks == 0 and 2 * tide.cycle_ticks <= trial.ru
 
 // A lantern stays lit, and a splashed guest stays wet, for this many ticks.
 pub const linger_ticks = 40
-
-// Drops that land in the hub come in bunches, which the pump needs a tick or two to clear. That
-// doesn't count as a change of spin.
-const hub_slack = 60
 
 // `at` is as seen from the floor.
 pub data Splash { at: Point, landing: Landing, tick: Int }
@@ -304,11 +300,12 @@ pub fn Station.step(edit self) {
 
   claim @is_settled() or (@tide.marks.is_empty() and @tide.trend == :unknown)
 
+  hub_before = @water.hub_tank
   @turn()
   plumbing.drain_basins(edit @water, @trial.design)
   plumbing.drain_floor(edit @water, @trial.design, tide.beat_of(@tick))
   @bring_drops_down()
-  @adjust_spin()
+  @adjust_spin(hub_before)
   @run_nozzles()
   if @is_settled() { @tide.watch(@tick, @water) } else { @tide = Tide.new() }
   @trial.observe(@report())
@@ -319,10 +316,11 @@ fn Station.turn(edit self) {
   (@tick, @angle) = (next.tick, next.angle.floor_mod(tau))
 }
 
-fn Station.adjust_spin(edit self) {
+fn Station.adjust_spin(edit self, hub_before: HubLevel) {
   (momentum, hub_level) = (@commission.momentum_for(@visit), @trial.design.hub_level())
   @momentum = spin.after_thrust(@momentum, momentum)
   plumbing.pump(edit @water, hub_level)
+  plumbing.relieve_hub(edit @water, @trial.design, hub_before)
   if @momentum != momentum or (@water.hub_tank - hub_level).abs() > hub_slack {
     @steady_since = @tick
   }
@@ -333,6 +331,7 @@ fn Station.bring_drops_down(edit self) {
 
   claim @lit_until == if @is_lit_by(before) { @tick + 40 } else { old @lit_until }
   claim @has_recorded(before) and @remembers(old @splashes)
+  claim @water.hub_tank >= old @water.hub_tank
 
   now = @tick
   @splashes.retain(splash => now - splash.tick < linger_ticks)
@@ -342,6 +341,7 @@ fn Station.bring_drops_down(edit self) {
     invariant every k in 0..index { identical(@water.flight[k], before[k]) }
     invariant @lit_until == if @is_lit_by(before[index..]) { @tick + 40 } else { old @lit_until }
     invariant @has_recorded(before[index..]) and @remembers(old @splashes)
+    invariant @water.hub_tank >= old @water.hub_tank
 
     at = @water.flight[index].seen_from_outside(now).rotate(to_floor)
     if (at - lantern).length() <= visit.lantern_radius { @lit_until = now + linger_ticks }
@@ -355,6 +355,7 @@ fn Station.run_nozzles(edit self) {
   proved require @steady_since == @tick
     or (@momentum == @commission.momentum_for(@visit)
       and (@water.hub_tank - @trial.design.hub_level()).abs() <= hub_slack)
+  claim @water.hub_tank == old @water.hub_tank and @water.rim_tank <= old @water.rim_tank
 
   pose = @pose()
   for index, nozzle in @trial.design.nozzles {

@@ -163,6 +163,23 @@ test "slow jets can empty the rim tank, and then the display isn't working" {
   expect station.report().verdict() == :tank_empty
 }
 
+test "the pump lowers the hub all the way to its setting, whatever number of jets land in it" {
+  set_time_limit(2m)
+  nozzles = List.filled_by(each(1..=12), k => Nozzle { tile: 10 * k, lean: -40, speed: 130 })
+  var station = station_for([party(:trappist, 5)], Design { nozzles })
+  station.run(4)
+  station.redesign(Design { nozzles, hub_percent: each(49, 40) })
+  station.run(6)
+  var lowest = 2400
+  for _ in 0..90 {
+    station.step()
+    lowest = min(lowest, station.water.hub_tank)
+  }
+
+  expect station.splashes.all(splash => splash.landing == :hub)
+  expect lowest == station.trial.design.hub_level()
+}
+
 // At Kepler's spin these jets' drops reach the hub in bunches, which once kept it from settling.
 test "the hub stays within 60 drops of its setting, however the jets bunch" {
   nozzles = List.filled_by(each(11, 12), k => Nozzle { tile: 10 * k, lean: -68, speed: 128 })

@@ -51,7 +51,9 @@ pub fn SliderTouch.accept(edit self, offer: Int) -> Bool {
 }
 
 // The setting that was held back, if lifting the finger now makes this a tap.
-pub fn SliderTouch.tapped(self) -> Int? { if @could_set() { @offer } else { none } }
+pub fn SliderTouch.tapped(self) -> Int? {
+  if @could_set() { @offer } else { none }
+}
 
 fn SliderTouch.could_set(self) -> Bool {
   is_swipe = @travel is some(travel) and travel.y.abs() >= travel.x.abs()
