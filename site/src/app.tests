@@ -1221,6 +1221,19 @@ test "the M key mops from any viewpoint, and leaves another tab's floor alone" {
   expect ledger(other) == [4436, 1200, 0, 186, 178, 6000]
 }
 
+test "the keys work just after choosing a commission, and so do the list's own" {
+  set_time_limit(2m)
+  tab = open_paused("2. Wide of the mark")
+  expect tab.is_focused("Commission") and ledger(tab) == [4566, 1200, 30, 119, 85, 6000]
+  tab.press("m")
+  expect ledger(tab) == [4651, 1200, 30, 119, 0, 6000]
+  tab.press("p")
+  expect tab.attribute("Pause", "aria-pressed") == "false" and tab.value("Commission") == "1"
+  tab.press("down")
+  expect tab.value("Commission") == "2"
+    and tab.texts(css(".invitation strong")) == ["Earth", "Mars"]
+}
+
 test "mopping is no step to undo, and keeps Redo" {
   tab = open_paused("2. Wide of the mark")
   put_at(tab, 27)
