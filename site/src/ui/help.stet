@@ -40,7 +40,9 @@ var listener = shortcuts.Listener()
 var is_open = false
 
 pub fn press(event: KeyEvent) {
-  order = @listener.press(event, commands) else return
+  // The shortcuts would leave a list its letters, as they do a text field. But the page has no text
+  // field, and a commission is found by its number.
+  order = @listener.press(KeyEvent { ..event, in_text_field: false }, commands) else return
   match order {
     :look(viewpoint) => game.look_from(viewpoint)
     :add(kind) => editor.add(kind)

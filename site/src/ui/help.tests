@@ -7,8 +7,9 @@ fn effect_of(tab: BrowserTab, keys: Str, control: Str) -> (Text, Text) {
   if tab.is_visible("Close") { tab.click("Close") }
   if tab.attribute("Pause", "aria-pressed") == "false" { tab.click("Pause") }
   tab.click(if keys == "f" { "Guest" } else { "Floor" })
-  tab.type("Commission", "7. State banquet")
-  for button in ["Start again", "Add a basin", "Add a basin", "Undo"] { tab.click(button) }
+  tab.click("Start again")
+  for title in ["6. Dry season", "7. State banquet"] { tab.type("Commission", title) }
+  for button in ["Add a basin", "Add a basin", "Undo"] { tab.click(button) }
   tab.press_in(css("canvas"), "s")
 
   before = tab.screen()
@@ -22,7 +23,9 @@ test "every key in How to play does the same, whichever kind of control has the 
   for command in commands {
     (before, after) = effect_of(tab, command.keys, css("canvas"))
     expect after != before
-    for control in ["Pump to the hub", "Receive them in turn", "Mop", "Commission"] {
+
+    // This button has no tooltip, which would take the first Escape to close itself.
+    for control in ["Pump to the hub", "Receive them in turn", "Invite Earth", "Commission"] {
       expect effect_of(tab, command.keys, control) == (before, after)
     }
   }
