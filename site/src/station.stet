@@ -53,7 +53,7 @@ pub type Station {
       or (@trial.sealed.is_empty() and @trial.progress == 0)
       or identical(@trial, trial.after_observing(old @trial, @report()))
   }
-  // Water that's moved between ticks has to find its level again, so a mop can't earn a seal.
+  // Water that's moved between ticks has to find its level again, so no seal rests on mopping.
   claim every pub method {
     @tick != old @tick
       or identical(@water, old @water)

@@ -388,6 +388,16 @@ test "a mop neither ends the time that sealed guests allow for a spill, nor adds
   expect station.report().trend == :shifting
 }
 
+test "one mop clears an earlier visit's puddle, and the seal that it was blocking comes" {
+  set_time_limit(2m)
+  var station = back_on_a_wetter_floor()
+  station.run(90)
+  expect station.verdict() == :wet and not station.trial.sealed.has(:mars)
+  station.mop()
+  station.run(90)
+  expect station.verdict() == :going_well and station.trial.sealed.has(:mars)
+}
+
 type Gap = Int where 0 <= it <= 800
 type Gaps = List<Gap> where 1 <= it.size <= 4
 
