@@ -32,9 +32,13 @@ pub type SliderTouch {
   travel: Point? = none,
   offer: Int? = none,
   stroke: Stroke = :undecided,
+  is_braking: Bool = false,
 }
 
 pub fn SliderTouch.new(landing: PointerEvent) -> SliderTouch { SliderTouch { landing } }
+
+// Call this if the finger has landed on a page that was still coasting. It's there to stop it.
+pub fn SliderTouch.brake(edit self) { @is_braking = true }
 
 pub fn SliderTouch.follow(edit self, event: PointerEvent) {
   if event.id == @landing.id { @travel = stray(@landing, event) }
@@ -44,18 +48,18 @@ pub fn SliderTouch.follow(edit self, event: PointerEvent) {
 pub fn SliderTouch.cancel(edit self) { @stroke = :scrolling }
 
 // Returns whether to set the slider now.
-pub fn SliderTouch.accept(edit self, offer: Int) -> Bool {
+pub fn SliderTouch.accept(edit self, offer: Int, is_pinch: Bool) -> Bool {
   @offer = offer
-  if @travel is not none and @could_set() { @stroke = :sliding }
+  if @travel is not none and @could_set() and not is_pinch { @stroke = :sliding }
   @stroke == :sliding
 }
 
 // The setting that was held back, if lifting the finger now makes this a tap.
-pub fn SliderTouch.tapped(self) -> Int? {
-  if @could_set() { @offer } else { none }
+pub fn SliderTouch.tapped(self, is_pinch: Bool) -> Int? {
+  if @could_set() and not is_pinch and not @is_braking { @offer } else { none }
 }
 
 fn SliderTouch.could_set(self) -> Bool {
   is_swipe = @travel is some(travel) and travel.y.abs() >= travel.x.abs()
-  @stroke == :undecided and not is_swipe and not fingers.are_several
+  @stroke == :undecided and not is_swipe
 }

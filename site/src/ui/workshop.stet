@@ -1,4 +1,5 @@
 // The controls for the design. Everything that can be dragged on the wheel has a slider here too.
+import browser
 import icons { Icon }
 import ../design { Kind, Lean, Nozzle, Percent, Piece, Speed }
 import ../editor
@@ -111,8 +112,16 @@ view Slider(label: Str, reading: Str, low: Int, high: Int, at: Int, on.slide: In
   var touch: SliderTouch? = none
 
   fn offer(setting: Int) {
-    if edit @touch is some(finger) and not finger.accept(setting) { return }
+    if edit @touch is some(finger) and not finger.accept(setting, fingers.are_several) { return }
     on.slide(setting)
+  }
+
+  // A touch on a coasting page can't be canceled. To a passive listener, no touch can.
+  fn watch_for_braking(track: HTMLInputElement) {
+    track.on_touchstart(
+      start => if not start.cancelable and edit @touch is some(finger) { finger.brake() },
+      passive: false,
+    )
   }
 
   // A finger that scrolls sends no more pointer events, but the browser may still make offers.
@@ -133,10 +142,11 @@ view Slider(label: Str, reading: Str, low: Int, high: Int, at: Int, on.slide: In
       value={at}
       on.input={offer(value)}
       on.change={editor.finish()}
+      on.mount={watch_for_braking(element)}
       on.pointerdown={@touch = if event.touch { SliderTouch(event) } else { none }}
       on.pointermove={if edit @touch is some(finger) { finger.follow(event) }}
       on.pointercancel={if edit @touch is some(finger) { finger.cancel() }}
-      on.pointerup={if @touch?.tapped() is some(setting) { on.slide(setting) }}
+      on.pointerup={if @touch?.tapped(fingers.are_several) is some(setting) { on.slide(setting) }}
       on.touchend={end_touch()}
       on.touchcancel={end_touch()}
       ...
