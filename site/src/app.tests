@@ -642,6 +642,22 @@ test "a tap on a slider's track sets it, and is one step to undo" {
   expect readings(tab) == ["87% full"]
 }
 
+test "a second finger that touches a slider leaves a drag as one step to undo" {
+  set_time_limit(2m)
+  tab = open_touch_screen()
+  select(tab, "Basin 1")
+  tab.focus(pump)
+  land(tab, (195.0, 355.0))
+  slide(tab, pixel_above(tab, 5.0, 0.15))
+  tab.finger_down(pump, 300.0, 12.0, finger: 2)
+  tab.finger_up(finger: 2)
+  slide(tab, pixel_above(tab, 7.0, 0.15))
+  tab.finger_up()
+  expect readings(tab) == ["21°", "50% full"]
+  tab.click("Undo")
+  expect readings(tab) == ["0°", "50% full"] and tab.is_disabled("Undo")
+}
+
 // Each path's corners are measured from where the finger lands, toward the page's middle and down.
 // Some go aslant, stop short of scrolling, wobble first, or veer off once they're scrolling.
 const swipes: List<List<Pixel>> = [

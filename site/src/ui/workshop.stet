@@ -110,10 +110,22 @@ pub view HubPump() {
 
 view Slider(label: Str, reading: Str, low: Int, high: Int, at: Int, on.slide: Int, ...input) {
   var touch: SliderTouch? = none
+  var has_slid = false
+
+  fn slide(setting: Int) {
+    @has_slid = true
+    on.slide(setting)
+  }
+
+  // If this slider set nothing, the edit that's under way is another finger's.
+  fn let_go() {
+    if @has_slid { editor.finish() }
+    @has_slid = false
+  }
 
   fn offer(setting: Int) {
     if edit @touch is some(finger) and not finger.accept(setting, fingers.are_several) { return }
-    on.slide(setting)
+    slide(setting)
   }
 
   // A touch on a coasting page can't be canceled. To a passive listener, no touch can.
@@ -127,7 +139,7 @@ view Slider(label: Str, reading: Str, low: Int, high: Int, at: Int, on.slide: In
   // A finger that scrolls sends no more pointer events, but the browser may still make offers.
   fn end_touch() {
     @touch = none
-    editor.finish()
+    let_go()
   }
 
   <label class="slider">
@@ -141,12 +153,12 @@ view Slider(label: Str, reading: Str, low: Int, high: Int, at: Int, on.slide: In
       max={high}
       value={at}
       on.input={offer(value)}
-      on.change={editor.finish()}
+      on.change={let_go()}
       on.mount={watch_for_braking(element)}
       on.pointerdown={@touch = if event.touch { SliderTouch(event) } else { none }}
       on.pointermove={if edit @touch is some(finger) { finger.follow(event) }}
       on.pointercancel={if edit @touch is some(finger) { finger.cancel() }}
-      on.pointerup={if @touch?.tapped(fingers.are_several) is some(setting) { on.slide(setting) }}
+      on.pointerup={if @touch?.tapped(fingers.are_several) is some(setting) { slide(setting) }}
       on.touchend={end_touch()}
       on.touchcancel={end_touch()}
       ...
