@@ -1,8 +1,12 @@
-import json
-import math { tau }
 import test_tabs { BrowserTab, becomes_true, css, open_blank_tab, open_tab, wait }
 import ./design { Design, Kind, Nozzle }
-import ./portfolio { Portfolio }
+import ./page_tests/helpers {
+  Pixel, add_basins, drag, earn_first_seal, final_outlooks, has_piece_at, honors, land, ledger,
+  load_page, one_seal, open_page, open_paused, open_phone, open_saved, outlooks, pixel_above,
+  point_above, put_at, readings, rehearsing, remove_basins, select, set_nozzle, should_seal, slide,
+  start_lapping, verdict, wet_warning, work_of,
+}
+import ./portfolio
 import ./wheel { Tile }
 
 with test_tabs
@@ -34,21 +38,6 @@ test "no panel covers that notice, in a window of any size" {
 
 // ## The panels
 
-fn open_page() -> BrowserTab {
-  tab = open_blank_tab()
-  tab.set_frame_rate(10)
-  tab.visit("/")
-  tab
-}
-
-fn verdict(tab: BrowserTab) -> Text { tab.texts(css(".verdict")).join("") }
-
-// The rim tank, the hub tank, the basins, the air, the puddles and the total.
-fn ledger(tab: BrowserTab) -> List<Int> {
-  tab.texts(css(".ledger dd"))
-    .map(text => text.replace(",", "").to_int() else panic("not a number"))
-}
-
 test "inviting a delegation brings the wheel to its gravity, and the water still adds up" {
   tab = open_page()
   expect tab.texts(css(".invitation .number")) == ["0.62 g", "1.60 g", "1.00 g", "0.17 g", "0.38 g"]
@@ -73,13 +62,13 @@ test "the house fountain passes after its fifth seal, and not before" {
   tab.click("Fast forward")
   expect becomes_true(30s, () => tab.count(css(".sealed")) == 4)
   expect tab.is_visible("Seals: 4 of 5. Any change to the design loses them.")
-  expect not tab.is_visible("This design has passed.") and ticked(tab).is_empty()
+  expect not tab.is_visible("This design has passed.") and honors(tab).is_empty()
   expect becomes_true(10s, () => tab.count(css(".sealed")) == 5)
-  expect tab.is_visible("This design has passed.") and ticked(tab) == ["1. Open house ✓"]
+  expect tab.is_visible("This design has passed.") and honors(tab) == ["1. Open house ✓"]
   tab.click("Next commission")
   expect tab.texts(css(".invitation strong")) == ["Earth"]
   expect verdict(tab) == "A guest is getting wet!"
-  expect ledger(tab)[4] > 50 and ticked(tab) == ["1. Open house ✓"]
+  expect ledger(tab)[4] > 50 and honors(tab) == ["1. Open house ✓"]
 }
 
 test "a pause stops the water, and guests stay if they aren't received in turn" {
@@ -115,15 +104,6 @@ test "two tabs with different viewpoints count the same water in every place" {
 }
 
 // ## The warning
-
-const wet_warning = "A guest is getting wet!"
-
-// From 10.7 to 10.9 m/s, this jet's puddle laps at a rug.
-fn start_lapping(tab: BrowserTab, speed: Str) {
-  tab.type("Commission", "2. Wide of the mark")
-  tab.press_in(css("canvas"), "s")
-  tab.type("Speed", speed)
-}
 
 // The message after each of the next ticks.
 fn watch_verdict(tab: BrowserTab, ticks: Size) -> List<Text> {
@@ -177,22 +157,6 @@ test "a change to the design ends the warning at once, even in a pause" {
 }
 
 // ## Editing
-
-fn point_above(tab: BrowserTab, tile: F64, height: F64) {
-  (x, y) = pixel_above(tab, tile, height)
-  tab.point_at(css("canvas"), x, y)
-}
-
-// Each place is a tile and a height.
-fn drag(tab: BrowserTab, from: (F64, F64), to: (F64, F64)) {
-  point_above(tab, from.0, from.1)
-  tab.pointer_down()
-  point_above(tab, to.0 - 2.0, to.1)
-  point_above(tab, to.0, to.1)
-  tab.pointer_up()
-}
-
-fn readings(tab: BrowserTab) -> List<Text> { tab.texts(css(".reading")) }
 
 test "dragging the basin under the jet passes the first puzzle, and undoing that loses the seal" {
   set_time_limit(2m)
@@ -251,9 +215,7 @@ test "pieces are added up to the commission's limit, set by sliders, and removed
   expect tab.texts(css(".spare")) == ["1", "1"]
   tab.click("Add a nozzle")
   expect tab.is_disabled("Add a nozzle") and tab.texts(css(".spare")) == ["0", "1"]
-  tab.type("Place", "-5")
-  tab.type("Lean", "48")
-  tab.type("Speed", "68")
+  set_nozzle(tab, 15, -48, 68)
   expect readings(tab) == ["15°", "48° against the spin", "6.8 m/s", "50% full"]
   tab.click("Add a basin")
   tab.click("Remove")
@@ -284,14 +246,8 @@ test "pumping water to the hub makes everyone heavier" {
 
 // The house's twelve nozzles, which all throw at the hub, with Trappist staying.
 fn open_twelve_jets(lean: design.Lean) -> BrowserTab {
-  var saved = Portfolio.new()
-  saved.designs["Open house"] = Design {
-    nozzles: List.filled_by(12, k => Nozzle { tile: 10 * k, lean, speed: 130 }),
-  }
-
-  tab = open_page()
-  tab.store(:local, "portfolio", json.encode(saved))
-  tab.reload()
+  nozzles = List.filled_by(12, k => Nozzle { tile: 10 * k, lean, speed: 130 })
+  tab = open_saved("Open house", Design { nozzles })
   tab.click("Receive them in turn")
   tab
 }
@@ -318,11 +274,7 @@ test "twelve jets that sweep into the hub as the spin changes don't leave it too
 test "when a flood empties the rim tank, the page says that the water is on the floor" {
   set_time_limit(2m)
   tab = open_page()
-  for _ in 0..6 {
-    while not tab.is_visible("Basin 1") { tab.press("s") }
-    tab.press("backspace")
-  }
-
+  remove_basins(tab, 6)
   tab.click("Fast forward")
   wait(15s)
   [rim, _, _, flight, puddles, _] = ledger(tab) else panic("there are six rows")
@@ -346,12 +298,6 @@ test "the keyboard can add, select, remove and undo, and opens the help" {
   expect tab.is_visible("Select the next piece")
   tab.click("Close")
   expect not tab.is_visible("Select the next piece")
-}
-
-// Whether the pointer finds a piece where this place is drawn when the whole wheel is in view.
-fn has_piece_at(tab: BrowserTab, tile: F64, height: F64) -> Bool {
-  point_above(tab, tile, height)
-  tab.count(css(".can-grab")) == 1
 }
 
 test "the keyboard can zoom in, pan, and zoom out again" {
@@ -386,25 +332,6 @@ test "random clicking never breaks the page" {
 
 // ## Fingers on the wheel
 
-type Pixel = (F64, F64)
-
-fn open_touch_screen(width: Int = 390, height: Int = 844) -> BrowserTab {
-  tab = open_blank_tab()
-  tab.add_touch_screen()
-  tab.resize(width, height)
-  tab.set_frame_rate(10)
-  tab.visit("/")
-  tab
-}
-
-fn land(tab: BrowserTab, at: Pixel, finger: Int = 1) {
-  tab.finger_down(css("canvas"), at.0, at.1, finger: finger)
-}
-
-fn slide(tab: BrowserTab, to: Pixel, finger: Int = 1) {
-  tab.finger_move(css("canvas"), to.0, to.1, finger: finger)
-}
-
 fn drag_finger(tab: BrowserTab, from: Pixel, to: Pixel) {
   land(tab, from)
   slide(tab, to)
@@ -424,7 +351,7 @@ fn both_places(tab: BrowserTab) -> List<Text> {
 
 test "on a phone, the first puzzle's basin is dragged by its dot, and its nozzle by its joint" {
   set_time_limit(2m)
-  tab = open_touch_screen()
+  tab = open_phone()
   tab.type("Commission", "2. Wide of the mark")
   drag_finger(tab, (278.0, 339.0), (119.0, 343.0))
   expect both_places(tab) == ["330°", "27°"]
@@ -438,7 +365,7 @@ test "on a phone, the first puzzle's basin is dragged by its dot, and its nozzle
 test "the dot takes that basin on a smaller screen and a larger one, and in a low window" {
   set_time_limit(2m)
   (width, height, is_finger) = each((320, 640, true), (820, 1180, true), (1280, 560, false))
-  tab = if is_finger { open_touch_screen() } else { open_page() }
+  tab = if is_finger { open_phone() } else { open_page() }
   tab.resize(width, height)
   tab.type("Commission", "2. Wide of the mark")
   if is_finger {
@@ -452,22 +379,13 @@ test "the dot takes that basin on a smaller screen and a larger one, and in a lo
 
 test "on a phone, a slow nozzle is moved by its joint, and aimed by its handle" {
   set_time_limit(2m)
-  tab = open_touch_screen()
+  tab = open_phone()
   tab.type("Commission", "3. Two homes")
   tab.type("Speed", "20")
   drag_finger(tab, pixel_above(tab, 110.0, 0.55), pixel_above(tab, 0.0, 0.55))
   expect readings(tab) == ["0°", "straight up", "2.0 m/s", "50% full"]
   drag_finger(tab, pixel_above(tab, 0.0, 1.65), pixel_above(tab, 0.0, 3.65))
   expect readings(tab) == ["0°", "straight up", "10.0 m/s", "50% full"]
-}
-
-const one_seal = "Seals: 1 of 5. Any change to the design loses them."
-
-fn open_sealed_phone() -> BrowserTab {
-  tab = open_touch_screen()
-  tab.click("Receive them in turn")
-  expect becomes_true(30s, () => tab.is_visible(one_seal))
-  tab
 }
 
 // These three of the house fountain's basins are only all in their places if the whole wheel is.
@@ -478,7 +396,8 @@ fn has_zoomed(tab: BrowserTab) -> Bool {
 test "a pinch with a finger on a basin zooms, and keeps the design and its seal" {
   set_time_limit(2m)
   (is_basin_first, slip) = each((true, 0.0), (false, 0.0), (true, 6.0))
-  tab = open_sealed_phone()
+  tab = open_phone()
+  earn_first_seal(tab)
   if not is_basin_first { land(tab, (235.0, 315.0), finger: 2) }
   land(tab, (195.0, 355.0))
   if slip > 0.0 { slide(tab, (195.0 - slip, 355.0)) }
@@ -493,7 +412,8 @@ test "a pinch with a finger on a basin zooms, and keeps the design and its seal"
 
 test "once a finger has begun to drag, a second one is ignored" {
   set_time_limit(2m)
-  tab = open_sealed_phone()
+  tab = open_phone()
+  earn_first_seal(tab)
   land(tab, (195.0, 355.0))
   slide(tab, pixel_above(tab, 5.0, 0.15))
   expect readings(tab)[0] == "15°"
@@ -509,7 +429,7 @@ test "once a finger has begun to drag, a second one is ignored" {
 test "a finger that strays 7 pixels only selects a piece, and one that strays 8 drags it" {
   set_time_limit(2m)
   (stray, place) = each((7.0, "0°"), (8.0, "3°"))
-  tab = open_touch_screen()
+  tab = open_phone()
   drag_finger(tab, (195.0, 355.0), (195.0 - stray, 355.0))
   expect tab.is_visible("Basin 1") and readings(tab)[0] == place
   expect tab.is_disabled("Undo") == (place == "0°")
@@ -517,7 +437,7 @@ test "a finger that strays 7 pixels only selects a piece, and one that strays 8 
 
 test "from outside, the wheel waits under a resting finger, and turns on if that pinches" {
   set_time_limit(2m)
-  tab = open_touch_screen()
+  tab = open_phone()
   tab.type("Commission", "2. Wide of the mark")
   tab.press_in(css("canvas"), "o")
   land(tab, (278.0, 339.0))
@@ -537,7 +457,7 @@ test "from outside, the wheel waits under a resting finger, and turns on if that
 
 test "a finger that rests on a piece which is then removed takes nothing" {
   set_time_limit(2m)
-  tab = open_touch_screen()
+  tab = open_phone()
   select(tab, "Basin 6")
   land(tab, pixel_above(tab, 100.0, -0.25))
   tab.press("backspace")
@@ -545,12 +465,6 @@ test "a finger that rests on a piece which is then removed takes nothing" {
   slide(tab, (195.0, 355.0))
   tab.finger_up()
   expect work_of(tab) == before and tab.texts(css(".spare")) == ["3", "1"]
-}
-
-// All that zooming and scrolling have to leave alone, with the selection and the viewpoint.
-fn work_of(tab: BrowserTab) -> (Text?, List<Text>, Int) {
-  shown = css(".workshop h2, .reading, .outcome, .segmented [aria-pressed=true]")
-  (tab.stored(:local, "portfolio"), tab.texts(shown), tab.count(css(".actions :disabled")))
 }
 
 // Where a finger can land in Open house, on a phone, while Nozzle 1 is selected.
@@ -583,7 +497,7 @@ fn pinch(tab: BrowserTab, first: Spot, second: Spot, wobble: Pixel, ending: Endi
 test "wherever two fingers land and however they leave, their pinch changes only the view" {
   set_time_limit(3m)
   first = Spot.all[each(0..Spot.all.size)]
-  tab = open_touch_screen()
+  tab = open_phone()
   for key in ["p", "s", "o"] { tab.press(key) }
   before = work_of(tab)
   for second in Spot.all {
@@ -612,7 +526,8 @@ fn land_on(tab: BrowserTab, slider: Str, share: F64) -> Pixel {
 
 test "a swipe from the pump's track only scrolls, and its knob can still be dragged" {
   set_time_limit(2m)
-  tab = open_sealed_phone()
+  tab = open_phone()
+  earn_first_seal(tab)
   (x, y) = land_on(tab, pump, 0.85)
   slide(tab, (x, y + 120.0))
   tab.finger_up()
@@ -630,7 +545,7 @@ test "a swipe from the pump's track only scrolls, and its knob can still be drag
 
 test "a tap on a slider's track sets it, and is one step to undo" {
   set_time_limit(2m)
-  tab = open_touch_screen()
+  tab = open_phone()
   for (share, reading) in [(0.85, "87% full"), (0.5, "50% full")] {
     (x, y) = land_on(tab, pump, share)
     slide(tab, (x, y + 5.0))
@@ -644,7 +559,7 @@ test "a tap on a slider's track sets it, and is one step to undo" {
 
 test "a second finger that touches a slider leaves a drag as one step to undo" {
   set_time_limit(2m)
-  tab = open_touch_screen()
+  tab = open_phone()
   select(tab, "Basin 1")
   tab.focus(pump)
   land(tab, (195.0, 355.0))
@@ -669,7 +584,7 @@ const swipes: List<List<Pixel>> = [
 test "no swipe up or down, and no pinch, changes anything from any place on any slider" {
   set_time_limit(5m)
   (share, inward) = each((0.1, 1.0), (0.52, 1.0), (0.85, -1.0))
-  tab = open_touch_screen()
+  tab = open_phone()
   for key in ["p", "s"] { tab.press(key) }
   sliders = tab.texts(css("label:has([type=range]) > :first-child"))
   expect sliders.size == 4 and tab.count(css("[type=range]")) == 4
@@ -712,30 +627,20 @@ fn places_after(tab: BrowserTab, key: Str, presses: Size) -> List<Text> {
   places
 }
 
-// The slider counts tiles, and runs backward.
-fn add_basins(tab: BrowserTab, settings: List<Text>) {
-  for setting in settings {
-    tab.click("Add a basin")
-    tab.type("Place", setting)
-  }
-
-  while not tab.is_visible("Basin 1") { tab.press("s") }
-}
-
 test "the arrow keys take a nozzle past its neighbor, which stays where it is" {
   (against_spin, with_spin) = each(("right", "left"), ("up", "down"))
   tab = open_page()
   tab.press("s")
   expect places_after(tab, against_spin, 5) == ["33°", "30°", "27°", "15°", "12°"]
   expect places_after(tab, with_spin, 2) == ["15°", "27°"] and tab.value("Place") == "-9"
-  while not tab.is_visible("Nozzle 7") { tab.press("s") }
+  select(tab, "Nozzle 7")
   expect readings(tab)[0] == "21°"
 }
 
 test "the arrow keys cross 180° in both directions" {
   tab = open_page()
   tab.type("Commission", "3. Two homes")
-  tab.type("Place", "-58")
+  put_at(tab, 174)
   expect places_after(tab, "left", 4) == ["177°", "180°", "183°", "186°"]
   expect places_after(tab, "right", 4) == ["183°", "180°", "177°", "174°"]
 }
@@ -743,7 +648,8 @@ test "the arrow keys cross 180° in both directions" {
 test "one press takes a basin past two others, and one brings it back" {
   tab = open_page()
   tab.type("Commission", "5. Tired thrusters")
-  add_basins(tab, ["0", "-7", "-14"])
+  add_basins(tab, [0, 21, 42])
+  select(tab, "Basin 1")
   expect readings(tab)[0] == "0°"
   expect places_after(tab, "left", 1) == ["63°"]
   expect places_after(tab, "right", 1) == ["0°"]
@@ -752,12 +658,13 @@ test "one press takes a basin past two others, and one brings it back" {
 test "a press that passes a basin at 180° can be undone, and that is saved" {
   tab = open_page()
   tab.type("Commission", "3. Two homes")
-  add_basins(tab, ["-53", "-60"])
+  add_basins(tab, [159, 180])
+  select(tab, "Basin 1")
   expect places_after(tab, "left", 1) == ["201°"]
   tab.click("Undo")
   expect readings(tab)[0] == "159°"
   tab.reload()
-  while not tab.is_visible("Basin 1") { tab.press("s") }
+  select(tab, "Basin 1")
   expect readings(tab)[0] == "159°"
   tab.press("s")
   expect readings(tab)[0] == "180°"
@@ -784,11 +691,7 @@ fn saved_house(tab: BrowserTab) -> Design? {
 // Presses the arrow until the piece has been `reach` tiles round, and then undoes the last three.
 // Room is worked out afresh here, so that this shares no mistake with the page.
 fn expect_to_visit_all_room(kind: Kind, start: Tile, others: List<Tile>, arrow: Arrow, reach: Int) {
-  var saved = Portfolio.new()
-  saved.designs["Open house"] = design_with(kind, [start] + others)
-  tab = open_blank_tab()
-  tab.store(:local, "portfolio", json.encode(saved))
-  tab.visit("/")
+  tab = open_saved("Open house", design_with(kind, [start] + others))
   tab.press("s")
 
   (way, gap) = (if arrow is :left | :down { 1 } else { -1 }, if kind == :basin { 7 } else { 2 })
@@ -845,19 +748,30 @@ test "a pointer on the slider still leaves a piece where it is, if there's no ro
 
 // ## What is saved
 
+// These tests spell out the saved text, to pin down its format and to break its rules.
+fn reload_with(tab: BrowserTab, saved: Str) {
+  tab.store(:local, "portfolio", saved)
+  tab.reload()
+}
+
+fn first_puzzle_with(nozzles: Str) -> Text {
+  `{"open":"Wide of the mark","designs":{"Wide of the mark":{"basins":[9],"nozzles":`
+    + nozzles
+    + `}}}`
+}
+
 test "a reload keeps the design and the commission's tick, but the seal has to be earned again" {
   tab = open_page()
   tab.type("Commission", "2. Wide of the mark")
-  tab.press_in(css("canvas"), "s")
+  select(tab, "Nozzle 1")
   tab.click("Remove")
   tab.reload()
   expect tab.texts(css(".spare")) == ["1", "0"]
 
-  tab.store(:local, "portfolio", saved_with(`[{"tile":110,"lean":0,"speed":135}]`))
-  tab.reload()
+  reload_with(tab, first_puzzle_with(`[{"tile":110,"lean":0,"speed":135}]`))
   expect becomes_true(15s, () => tab.is_visible("This design has passed."))
   tab.reload()
-  expect ticked(tab) == ["2. Wide of the mark ✓"]
+  expect honors(tab) == ["2. Wide of the mark ✓"]
   expect tab.count(css(".sealed")) == 0
 }
 
@@ -904,7 +818,7 @@ test "a change is kept, and can be undone, if its slider goes in the middle of t
   key = each("escape", "s")
   tab = open_page()
   tab.type("Commission", "2. Wide of the mark")
-  tab.press_in(css("canvas"), "s")
+  select(tab, "Nozzle 1")
   slider = tab.bounding_box("Speed")
   tab.point_at("Speed", slider.width / 2.0, slider.height / 2.0)
   tab.pointer_down()
@@ -918,26 +832,24 @@ test "a change is kept, and can be undone, if its slider goes in the middle of t
 }
 
 test "the guests wait for a spreading puddle, and give no seal when it reaches one of them" {
-  tab = open_page()
-  tab.store(:local, "portfolio", saved_with(`[{"tile":104,"lean":1,"speed":140}]`, basins: "[]"))
-  tab.reload()
+  tab = open_saved("Wide of the mark", Design {
+    nozzles: [Nozzle { tile: 104, lean: 1, speed: 140 }],
+  })
+
   wait(3s)
   expect verdict(tab) == "Dry so far, but the water has yet to find its level."
   expect tab.count(css(".sealed")) == 0
   expect becomes_true(5s, () => verdict(tab) == "A guest is getting wet!")
   wait(20s)
   expect tab.is_visible("Seals: 0 of 1. Any change to the design loses them.")
-  expect ticked(tab).is_empty()
+  expect honors(tab).is_empty()
 }
 
 // On the way to Kepler's spin, this jet leaves a spill that reaches one of their rugs.
 test "the spill from a change of spin is only called wet until the design has passed" {
   set_time_limit(2m)
-  saved = `{"open":"Turning back","designs":{"Turning back":{"basins":[116],"nozzles":`
-    + `[{"tile":5,"lean":-48,"speed":68}]}}}`
-  tab = open_page()
-  tab.store(:local, "portfolio", saved)
-  tab.reload()
+  nozzles = [Nozzle { tile: 5, lean: -48, speed: 68 }]
+  tab = open_saved("Turning back", Design { nozzles, basins: [116] })
   tab.click("Fast forward")
   expect becomes_true(10s, () => verdict(tab) == "A guest is getting wet!")
   expect becomes_true(10s, () => tab.is_visible("This design has passed."))
@@ -947,23 +859,10 @@ test "the spill from a change of spin is only called wet until the design has pa
   }
 }
 
-fn ticked(tab: BrowserTab) -> List<Text> {
-  tab.texts(css("option")).filter(title => title.ends_with("✓"))
-}
-
-fn saved_with(nozzles: Str, basins: Str = "[9]") -> Text {
-  `{"open":"Wide of the mark","designs":{"Wide of the mark":{"basins":`
-    + basins
-    + `,"nozzles":`
-    + nozzles
-    + `}}}`
-}
-
 test "a saved design that breaks the rules is set aside" {
   nozzles = each(`[{"tile":1},{"tile":5}]`, `[{"tile":500}]`)
   tab = open_page()
-  tab.store(:local, "portfolio", saved_with(nozzles))
-  tab.reload()
+  reload_with(tab, first_puzzle_with(nozzles))
   tab.press("s")
   expect tab.texts(css(".invitation strong")) == ["Earth"] and tab.texts(css(".spare"))[0] == "0"
   expect readings(tab) == ["330°", "straight up", "13.5 m/s", "50% full"]
@@ -973,12 +872,11 @@ test "one saved design that can't be read doesn't take the others or the ticks w
   saved = `{"open":"Two homes","honors":["Open house"],"designs":`
     + `{"Two homes":{"basins":[1,20]},"Dry season":{"hub_percent":101}}}`
   tab = open_page()
-  tab.store(:local, "portfolio", saved)
-  tab.reload()
-  expect ticked(tab) == ["1. Open house ✓"] and tab.texts(css(".spare")) == ["1", "0"]
+  reload_with(tab, saved)
+  expect honors(tab) == ["1. Open house ✓"] and tab.texts(css(".spare")) == ["1", "0"]
   tab.type("Commission", "6. Dry season")
   tab.reload()
-  expect ticked(tab) == ["1. Open house ✓"] and readings(tab) == ["50% full"]
+  expect honors(tab) == ["1. Open house ✓"] and readings(tab) == ["50% full"]
   tab.type("Commission", "3. Two homes")
   expect tab.texts(css(".spare")) == ["1", "0"]
   expect tab.stored(:local, "portfolio.replaced") == saved
@@ -994,51 +892,6 @@ test "the page starts paused for someone who has asked for less motion" {
 
 // ## Outlooks
 
-const rehearsing = "Rehearsing…"
-const should_seal = "Should seal"
-
-// What each delegation's row says, from the top.
-fn outlooks(tab: BrowserTab) -> List<Text> {
-  List.filled_by(
-    tab.count(css(".invitation")),
-    row => tab.texts(css(".delegations li:nth-child({row + 1}) .outlook > *")).join(" + "),
-  )
-}
-
-fn final_outlooks(tab: BrowserTab) -> List<Text> {
-  expect becomes_true(5s, () => not tab.is_visible(rehearsing))
-  outlooks(tab)
-}
-
-fn open_paused(commission: Str) -> BrowserTab {
-  tab = open_page()
-  tab.click("Pause")
-  tab.type("Commission", commission)
-  tab
-}
-
-fn select(tab: BrowserTab, piece: Str) {
-  while not tab.is_visible(piece) { tab.press_in(css("canvas"), "s") }
-}
-
-// The slider counts tiles, and runs backward.
-fn put_at(tab: BrowserTab, degrees: Int) {
-  tab.type("Place", "{(if degrees > 180 { 360 - degrees } else { -degrees }) / 3}")
-}
-
-fn set_nozzle(tab: BrowserTab, degrees: Int, lean: Int, speed: Int) {
-  put_at(tab, degrees)
-  tab.type("Lean", "{-lean}")
-  tab.type("Speed", "{speed}")
-}
-
-fn add_basins_at(tab: BrowserTab, places: [Int]) {
-  for degrees in places {
-    tab.click("Add a basin")
-    put_at(tab, degrees)
-  }
-}
-
 test "an outlook follows each edit in a pause, and moves no water and gives no seal" {
   set_time_limit(2m)
   tab = open_paused("2. Wide of the mark")
@@ -1047,7 +900,7 @@ test "an outlook follows each edit in a pause, and moves no water and gives no s
   put_at(tab, 27)
   expect outlooks(tab) == [rehearsing] and final_outlooks(tab) == [should_seal]
   wait(30s)
-  expect tab.count(css(".sealed")) == 0 and ticked(tab).is_empty() and ledger(tab) == before
+  expect tab.count(css(".sealed")) == 0 and honors(tab).is_empty() and ledger(tab) == before
 
   for (button, outlook) in [
     ("Undo", "Wet at 45°"),
@@ -1076,7 +929,7 @@ test "each delegation has its own outlook, which a screen reader gets with its b
   set_time_limit(2m)
   tab = open_paused("3. Two homes")
   set_nozzle(tab, 330, -14, 92)
-  add_basins_at(tab, [0])
+  add_basins(tab, [0])
   expect final_outlooks(tab) == [should_seal, "Wet at 21°, 60°"]
   description = tab.attribute("Invite Mars", "aria-describedby") else panic("it has one")
   expect tab.texts(css("#{description}")) == ["Wet at 21°, 60°"]
@@ -1086,7 +939,7 @@ test "each delegation has its own outlook, which a screen reader gets with its b
 
   put_at(tab, 42)
   expect final_outlooks(tab) == ["Wet at 18°", should_seal]
-  add_basins_at(tab, [0])
+  add_basins(tab, [0])
   expect final_outlooks(tab) == [should_seal, should_seal]
 }
 
@@ -1096,7 +949,7 @@ test "the outlook says how much water tired thrusters need in the hub" {
   set_nozzle(tab, 300, 15, 80)
   select(tab, "Nozzle 2")
   set_nozzle(tab, 120, -30, 110)
-  add_basins_at(tab, [9, 132, 273])
+  add_basins(tab, [9, 132, 273])
   tab.type("Pump to the hub", "74")
   expect final_outlooks(tab) == ["Too light", "Too light"]
   tab.type("Pump to the hub", "75")
@@ -1116,16 +969,9 @@ test "the longest outlooks can be read in full on a phone" {
   }
 
   tab.type("Pump to the hub", "50")
-  remove_all(tab, "Basin 1", 6)
+  remove_basins(tab, 6)
   dry = "Tank runs dry"
   expect final_outlooks(tab) == [dry, dry, "Wet at 105°, 225°, 345°", all_wet, dry]
-}
-
-fn remove_all(tab: BrowserTab, piece: Str, count: Size) {
-  for _ in 0..count {
-    select(tab, piece)
-    tab.click("Remove")
-  }
 }
 
 test "no way of watching restarts a rehearsal or changes what it finds, and none is saved" {
@@ -1162,7 +1008,7 @@ test "the banquet's answer should seal, then does, until another tab takes a bas
     set_nozzle(tab, degrees, lean, speed)
   }
 
-  add_basins_at(tab, [0, 69, 180, 327])
+  add_basins(tab, [0, 69, 180, 327])
   expect final_outlooks(tab).count(it => it == should_seal) == 5
   expect tab.is_visible("Seals: 0 of 5. Any change to the design loses them.")
   for seals in 1..=5 {
@@ -1180,13 +1026,9 @@ test "the banquet's answer should seal, then does, until another tab takes a bas
 
 // Five jets that barely leave their nozzles. Kepler's rehearsal takes all of its three minutes.
 fn open_dribbles() -> BrowserTab {
-  var saved = Portfolio.new()
-  saved.designs["Open house"] = Design {
-    nozzles: List.filled_by(5, k => Nozzle { tile: 2 * k, speed: 20 }),
-  }
-
-  tab = open_paused("1. Open house")
-  tab.store(:local, "portfolio", json.encode(saved))
+  nozzles = List.filled_by(5, k => Nozzle { tile: 2 * k, speed: 20 })
+  tab = open_saved("Open house", Design { nozzles })
+  tab.click("Pause")
   tab
 }
 
@@ -1273,7 +1115,7 @@ test "the mop does nothing for a guest who stands in a basin" {
 test "mopping a flood fills the empty rim tank" {
   set_time_limit(2m)
   tab = open_page()
-  remove_all(tab, "Basin 1", 6)
+  remove_basins(tab, 6)
   wait(30s)
   tab.click("Pause")
   [rim, hub, basins, flight, puddles, _] = ledger(tab) else panic("there are six rows")
@@ -1298,9 +1140,10 @@ test "a seal stays when the puddle between its rugs is mopped" {
 // Left alone, this jet's puddle reaches a guest in about ten seconds.
 test "a player who keeps mopping gets no seal and no tick, at any pace" {
   set_time_limit(2m)
-  tab = open_page()
-  tab.store(:local, "portfolio", saved_with(`[{"tile":104,"lean":1,"speed":140}]`, basins: "[]"))
-  tab.reload()
+  tab = open_saved("Wide of the mark", Design {
+    nozzles: [Nozzle { tile: 104, lean: 1, speed: 140 }],
+  })
+
   if each(true, false) { tab.click("Fast forward") }
   for _ in 0..40 {
     tab.press("m")
@@ -1311,7 +1154,7 @@ test "a player who keeps mopping gets no seal and no tick, at any pace" {
 
   expect verdict(tab) == "Dry so far, but the water has yet to find its level."
   expect becomes_true(15s, () => verdict(tab) == wet_warning)
-  expect tab.count(css(".sealed")) == 0 and ticked(tab).is_empty()
+  expect tab.count(css(".sealed")) == 0 and honors(tab).is_empty()
 }
 
 test "How to play lists the M key, and says what the mop does" {
@@ -1326,8 +1169,7 @@ test "the row of buttons fits its panel, in a window of any size" {
   set_time_limit(3m)
   tab = open_blank_tab()
   if each(true, false) { tab.add_touch_screen() }
-  tab.set_frame_rate(10)
-  tab.visit("/")
+  load_page(tab)
   tab.type("Commission", "2. Wide of the mark")
   buttons = ["Undo", "Redo", "Start again", "Mop", "Pause", "Fast forward"]
   for (width, height) in windows + [(380, 740)] {
@@ -1349,18 +1191,9 @@ fn open_with_gpu() -> BrowserTab {
   tab = open_blank_tab()
   tab.add_gpu()
   tab.resize(480, 900)
-  tab.set_frame_rate(10)
-  tab.visit("/")
+  load_page(tab)
   wait(200ms)
   tab
-}
-
-// The canvas's pixel that is `height` meters above a tile. This is worked out afresh, so that it
-// shares no mistake with the page.
-fn pixel_above(tab: BrowserTab, tile: F64, height: F64) -> (F64, F64) {
-  canvas = tab.bounding_box(css("canvas"))
-  (angle, radius) = (tile / 120.0 * tau, (10.0 - height) * min(canvas.width, canvas.height) / 24.0)
-  (canvas.width / 2.0 - radius * angle.sin(), canvas.height / 2.0 + radius * angle.cos())
 }
 
 type Shade = dark | blue | gold | white | green | red | violet | dull
@@ -1480,7 +1313,7 @@ test "a puddle shows where a jet misses, and a selected nozzle shows its handle 
 
   // This nozzle's water would come down on tile 22.6 at the spin of Mars, whose guests are away.
   tab.type("Commission", "3. Two homes")
-  tab.type("Place", "-10")
+  put_at(tab, 30)
   tab.type("Speed", "63")
   skip_ahead(tab, 1s)
   expect shade_above(tab, 10.0, 2.72) == :white
@@ -1607,7 +1440,7 @@ test "guests who are away have a band in their own lane, and a cross over each w
   put_at(tab, 180)
   for commission in ["4. Turning back", "3. Two homes"] { tab.type("Commission", commission) }
   set_nozzle(tab, 330, -14, 92)
-  add_basins_at(tab, [0])
+  add_basins(tab, [0])
   skip_ahead(tab, 1s)
   expect has_band(tab, :red, 5.0, 24.0, 1) and not is_found(tab, :green, 110, 119, lane(0))
   expect [7.0, 20.0, 50.0, 98.0].map(rug => has_cross(tab, :red, rug, 1))
