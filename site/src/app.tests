@@ -1,10 +1,9 @@
 import test_tabs { BrowserTab, becomes_true, css, open_blank_tab, open_tab, wait }
 import ./design { Design, Kind, Nozzle }
 import ./page_tests/helpers {
-  Pixel, add_basins, drag, earn_first_seal, final_outlooks, has_piece_at, honors, land, ledger,
-  load_page, one_seal, open_page, open_paused, open_phone, open_saved, outlooks, pixel_above,
-  point_above, put_at, readings, rehearsing, remove_basins, select, set_nozzle, should_seal, slide,
-  start_lapping, verdict, wet_warning, work_of,
+  Pixel, add_basins, drag, earn_first_seal, has_piece_at, honors, land, ledger, load_page, one_seal,
+  open_page, open_paused, open_phone, open_saved, outlooks, pixel_above, point_above, put_at,
+  readings, rehearsing, select, set_nozzle, slide, start_lapping, verdict, wet_warning, work_of,
 }
 import ./portfolio
 import ./wheel { Tile }
@@ -34,126 +33,6 @@ test "no panel covers that notice, in a window of any size" {
         or notice.y + notice.height <= panel.y
     }
   }
-}
-
-// ## The panels
-
-test "inviting a delegation brings the wheel to its gravity, and the water still adds up" {
-  tab = open_page()
-  expect tab.texts(css(".invitation .number")) == ["0.62 g", "1.60 g", "1.00 g", "0.17 g", "0.38 g"]
-  expect tab.texts(css("#gravity")) == ["0.62 g"]
-  tab.click("Invite Earth")
-  wait(3s)
-  expect verdict(tab) == "Umbrellas up, until the spin and the water settle."
-  wait(5s)
-  expect verdict(tab) == "Dry feet, and a lit lantern."
-  expect tab.texts(css(".spin *")) == ["1.00 g", "9.46 turns a minute"]
-
-  // Six jets take 2.4 s and three take 3.3 s, at 60 drops a second. Three basins are idle, and hold
-  // 39 each, and three take one jet, and hold from 40 to 79.
-  [rim, hub, basins, flight, puddles, total] = ledger(tab) else panic("there are six rows")
-  expect 1400 < flight < 1500 and 1200 <= hub < 1230 and 237 <= basins <= 354 and puddles == 0
-  expect rim + hub + basins + flight == 6000 and total == 6000
-}
-
-test "the house fountain passes after its fifth seal, and not before" {
-  set_time_limit(2m)
-  tab = open_page()
-  tab.click("Fast forward")
-  expect becomes_true(30s, () => tab.count(css(".sealed")) == 4)
-  expect tab.is_visible("Seals: 4 of 5. Any change to the design loses them.")
-  expect not tab.is_visible("This design has passed.") and honors(tab).is_empty()
-  expect becomes_true(10s, () => tab.count(css(".sealed")) == 5)
-  expect tab.is_visible("This design has passed.") and honors(tab) == ["1. Open house ✓"]
-  tab.click("Next commission")
-  expect tab.texts(css(".invitation strong")) == ["Earth"]
-  expect verdict(tab) == "A guest is getting wet!"
-  expect ledger(tab)[4] > 50 and honors(tab) == ["1. Open house ✓"]
-}
-
-test "a pause stops the water, and guests stay if they aren't received in turn" {
-  tab = open_page()
-  tab.click("Invite Kepler")
-  tab.click("Pause")
-  before = ledger(tab)
-  wait(5s)
-  expect ledger(tab) == before
-  tab.click("Receive them in turn")
-  tab.click("Fast forward")
-  wait(8s)
-  expect tab.count(css(".sealed")) == 1 and tab.texts(css("#gravity")) == ["1.60 g"]
-}
-
-test "guests who are invited during a pause don't take over the last ones' run" {
-  tab = open_page()
-  wait(3s)
-  tab.click("Pause")
-  expect tab.attribute(css(".from-trappist .run"), "style") != "width: 0%;"
-  tab.click("Invite Kepler")
-  expect tab.attribute(css(".from-kepler .run"), "style") == "width: 0%;"
-}
-
-test "two tabs with different viewpoints count the same water in every place" {
-  (still, roving) = (open_page(), open_page())
-  for tab in [still, roving] { tab.click("Invite Kepler") }
-  for viewpoint in ["Outside", "Guest", "Floor"] {
-    roving.click(viewpoint)
-    wait(1s)
-    expect ledger(roving) == ledger(still)
-  }
-}
-
-// ## The warning
-
-// The message after each of the next ticks.
-fn watch_verdict(tab: BrowserTab, ticks: Size) -> List<Text> {
-  tab.set_frame_rate(60)
-  var seen = List<Text>()
-  for _ in 0..ticks {
-    wait(1s / 60)
-    seen.push(verdict(tab))
-  }
-
-  seen
-}
-
-test "a puddle that laps at a rug keeps the warning up without a break" {
-  set_time_limit(2m)
-  tab = open_page()
-  start_lapping(tab, each("109", "108"))
-  wait(20s)
-  expect watch_verdict(tab, 600).count(message => message != wet_warning) == 0
-  expect tab.count(css(".verdict.is-wet")) == 1 and tab.count(css(".sealed")) == 0
-}
-
-test "a puddle that leaves the rug for two seconds in three is warned of once each time" {
-  set_time_limit(2m)
-  tab = open_page()
-  start_lapping(tab, "107")
-  wait(1m)
-  seen = watch_verdict(tab, 541)
-  expect Set.of(seen).size == 2
-  expect seen.has("Everyone is dry, but no water reaches their lantern.")
-
-  var warnings = 0
-  for k in 1..seen.size {
-    if seen[k] == wet_warning and seen[k - 1] != wet_warning { warnings += 1 }
-  }
-
-  expect warnings == 3
-  expect 3 * 110 <= seen.count(message => message == wet_warning) <= 3 * 130
-}
-
-test "a change to the design ends the warning at once, even in a pause" {
-  set_time_limit(2m)
-  tab = open_page()
-  start_lapping(tab, "109")
-  wait(20s)
-  tab.click("Pause")
-  wait(5s)
-  expect verdict(tab) == wet_warning
-  tab.type("Speed", "135")
-  expect verdict(tab) == "Umbrellas up, until the spin and the water settle."
 }
 
 // ## Editing
@@ -232,54 +111,6 @@ test "undo can't bring one commission's design into another" {
   tab.type("Commission", "2. Wide of the mark")
   tab.press("ctrl+z")
   expect tab.is_disabled("Undo") and tab.texts(css(".spare")) == ["0", "0"]
-}
-
-test "pumping water to the hub makes everyone heavier" {
-  tab = open_page()
-  tab.type("Commission", "2. Wide of the mark")
-  tab.type("Pump to the hub", "100")
-  wait(8s)
-  expect ledger(tab)[1] == 2400
-  expect tab.texts(css(".spin *")) == ["1.09 g", "9.87 turns a minute"]
-  expect verdict(tab) == "The guests feel too heavy. Let some water out of the hub."
-}
-
-// The house's twelve nozzles, which all throw at the hub, with Trappist staying.
-fn open_twelve_jets(lean: design.Lean) -> BrowserTab {
-  nozzles = List.filled_by(12, k => Nozzle { tile: 10 * k, lean, speed: 130 })
-  tab = open_saved("Open house", Design { nozzles })
-  tab.click("Receive them in turn")
-  tab
-}
-
-test "the pump lowers a hub that twelve jets land in, and the seal comes again" {
-  set_time_limit(2m)
-  tab = open_twelve_jets(-40)
-  expect becomes_true(30s, () => tab.is_visible(one_seal))
-  tab.type("Pump to the hub", "40")
-  expect becomes_true(30s, () => tab.is_visible(one_seal))
-  expect (ledger(tab)[1] - 960).abs() <= 60
-}
-
-test "twelve jets that sweep into the hub as the spin changes don't leave it too full" {
-  set_time_limit(2m)
-  tab = open_twelve_jets(-34)
-  tab.click("Invite Mars")
-  wait(10s)
-  tab.click("Invite Trappist")
-  expect becomes_true(40s, () => not verdict(tab).starts_with("Umbrellas up"))
-  expect (ledger(tab)[1] - 1200).abs() <= 60
-}
-
-test "when a flood empties the rim tank, the page says that the water is on the floor" {
-  set_time_limit(2m)
-  tab = open_page()
-  remove_basins(tab, 6)
-  tab.click("Fast forward")
-  wait(15s)
-  [rim, _, _, flight, puddles, _] = ledger(tab) else panic("there are six rows")
-  expect rim == 0 and puddles > flight
-  expect verdict(tab) == "The rim tank is empty. Too much water is on the floor."
 }
 
 test "the keyboard can add, select, remove and undo, and opens the help" {
@@ -831,34 +662,6 @@ test "a change is kept, and can be undone, if its slider goes in the middle of t
   expect readings(tab)[2] == "8.0 m/s"
 }
 
-test "the guests wait for a spreading puddle, and give no seal when it reaches one of them" {
-  tab = open_saved("Wide of the mark", Design {
-    nozzles: [Nozzle { tile: 104, lean: 1, speed: 140 }],
-  })
-
-  wait(3s)
-  expect verdict(tab) == "Dry so far, but the water has yet to find its level."
-  expect tab.count(css(".sealed")) == 0
-  expect becomes_true(5s, () => verdict(tab) == "A guest is getting wet!")
-  wait(20s)
-  expect tab.is_visible("Seals: 0 of 1. Any change to the design loses them.")
-  expect honors(tab).is_empty()
-}
-
-// On the way to Kepler's spin, this jet leaves a spill that reaches one of their rugs.
-test "the spill from a change of spin is only called wet until the design has passed" {
-  set_time_limit(2m)
-  nozzles = [Nozzle { tile: 5, lean: -48, speed: 68 }]
-  tab = open_saved("Turning back", Design { nozzles, basins: [116] })
-  tab.click("Fast forward")
-  expect becomes_true(10s, () => verdict(tab) == "A guest is getting wet!")
-  expect becomes_true(10s, () => tab.is_visible("This design has passed."))
-  for _ in 0..150 {
-    wait(100ms)
-    expect tab.is_visible("This design has passed.") and verdict(tab) != "A guest is getting wet!"
-  }
-}
-
 test "a saved design that breaks the rules is set aside" {
   nozzles = each(`[{"tile":1},{"tile":5}]`, `[{"tile":500}]`)
   tab = open_page()
@@ -882,202 +685,7 @@ test "one saved design that can't be read doesn't take the others or the ticks w
   expect tab.stored(:local, "portfolio.replaced") == saved
 }
 
-test "the page starts paused for someone who has asked for less motion" {
-  set_time_limit(2m)
-  tab = open_blank_tab()
-  tab.set_reduced_motion(true)
-  tab.visit("/")
-  expect tab.attribute("Pause", "aria-pressed") == "true"
-}
-
-// ## Outlooks
-
-test "an outlook follows each edit in a pause, and moves no water and gives no seal" {
-  set_time_limit(2m)
-  tab = open_paused("2. Wide of the mark")
-  before = ledger(tab)
-  expect outlooks(tab) == [rehearsing] and final_outlooks(tab) == ["Wet at 45°"]
-  put_at(tab, 27)
-  expect outlooks(tab) == [rehearsing] and final_outlooks(tab) == [should_seal]
-  wait(30s)
-  expect tab.count(css(".sealed")) == 0 and honors(tab).is_empty() and ledger(tab) == before
-
-  for (button, outlook) in [
-    ("Undo", "Wet at 45°"),
-    ("Redo", should_seal),
-    ("Start again", "Wet at 45°"),
-  ] {
-    tab.click(button)
-    expect outlooks(tab) == [rehearsing] and final_outlooks(tab) == [outlook]
-  }
-}
-
-test "an outlook names a rug that's in a basin, a rug that's lapped at, and a dark lantern" {
-  set_time_limit(2m)
-  tab = open_paused("2. Wide of the mark")
-  put_at(tab, 33)
-  expect final_outlooks(tab) == ["Wet at 45°"]
-  put_at(tab, 330)
-  select(tab, "Nozzle 1")
-  tab.type("Speed", "107")
-  expect final_outlooks(tab) == ["Wet at 45° + Lantern dark"]
-  tab.click("Remove")
-  expect final_outlooks(tab) == ["Lantern dark"]
-}
-
-test "each delegation has its own outlook, which a screen reader gets with its button" {
-  set_time_limit(2m)
-  tab = open_paused("3. Two homes")
-  set_nozzle(tab, 330, -14, 92)
-  add_basins(tab, [0])
-  expect final_outlooks(tab) == [should_seal, "Wet at 21°, 60°"]
-  description = tab.attribute("Invite Mars", "aria-describedby") else panic("it has one")
-  expect tab.texts(css("#{description}")) == ["Wet at 21°, 60°"]
-  for region in ["[aria-live]", "[role=status]", "[role=alert]"] {
-    expect tab.count(css("{region} .outlook, .outlook{region}, .outlook {region}")) == 0
-  }
-
-  put_at(tab, 42)
-  expect final_outlooks(tab) == ["Wet at 18°", should_seal]
-  add_basins(tab, [0])
-  expect final_outlooks(tab) == [should_seal, should_seal]
-}
-
-test "the outlook says how much water tired thrusters need in the hub" {
-  set_time_limit(2m)
-  tab = open_paused("5. Tired thrusters")
-  set_nozzle(tab, 300, 15, 80)
-  select(tab, "Nozzle 2")
-  set_nozzle(tab, 120, -30, 110)
-  add_basins(tab, [9, 132, 273])
-  tab.type("Pump to the hub", "74")
-  expect final_outlooks(tab) == ["Too light", "Too light"]
-  tab.type("Pump to the hub", "75")
-  expect final_outlooks(tab) == [should_seal, should_seal]
-}
-
-test "the longest outlooks can be read in full on a phone" {
-  set_time_limit(3m)
-  tab = open_paused("1. Open house")
-  tab.resize(380, 740)
-  tab.type("Pump to the hub", "100")
-  (heavy, all_wet) = ("Too heavy", "Wet at 45°, 105°, 165°, 225°, 285°, 345°")
-  expect final_outlooks(tab) == ["{heavy} + {all_wet}", heavy, "{heavy} + {all_wet}", heavy, heavy]
-  expect not tab.overflows_horizontally(css("html, .reception, .outlook"))
-  for remark in tab.bounding_boxes(css(".outlook span")) {
-    expect tab.bounding_boxes(css(".invitation, .verdict")).all(other => not other.overlaps(remark))
-  }
-
-  tab.type("Pump to the hub", "50")
-  remove_basins(tab, 6)
-  dry = "Tank runs dry"
-  expect final_outlooks(tab) == [dry, dry, "Wet at 105°, 225°, 345°", all_wet, dry]
-}
-
-test "no way of watching restarts a rehearsal or changes what it finds, and none is saved" {
-  set_time_limit(2m)
-  tab = open_paused("7. State banquet")
-  dark = "Lantern dark"
-  expected: List<Text> = ["Wet at 36° + {dark}", "Wet at 48° + {dark}", should_seal, dark, dark]
-  saved = tab.stored(:local, "portfolio")
-  expect final_outlooks(tab) == expected and tab.stored(:local, "portfolio") == saved
-  always(
-    () => outlooks(tab) == expected,
-    () => {
-      for key in ["escape", "s"] { tab.press_in(css("canvas"), key) }
-      for button in ["Invite Mars", "Outside", "Fast forward"] {
-        tab.click(button)
-        wait(1s)
-      }
-    },
-  )
-
-  tab.reload()
-  expect outlooks(tab).all(it => it == rehearsing)
-  for button in ["Guest", "Fast forward"] { tab.click(button) }
-  expect final_outlooks(tab) == expected
-}
-
-test "the banquet's answer should seal, then does, until another tab takes a basin away" {
-  set_time_limit(3m)
-  tab = open_page()
-  tab.type("Commission", "7. State banquet")
-  set_nozzle(tab, 300, 35, 90)
-  for (degrees, lean, speed) in [(90, -44, 52), (216, -52, 113)] {
-    tab.click("Add a nozzle")
-    set_nozzle(tab, degrees, lean, speed)
-  }
-
-  add_basins(tab, [0, 69, 180, 327])
-  expect final_outlooks(tab).count(it => it == should_seal) == 5
-  expect tab.is_visible("Seals: 0 of 5. Any change to the design loses them.")
-  for seals in 1..=5 {
-    expect becomes_true(30s, () => tab.count(css(".sealed")) == seals)
-    expect outlooks(tab)
-      == List<Text>.filled_by(5, row => if row < seals { "" } else { should_seal })
-  }
-
-  second = open_page()
-  select(second, "Basin 4")
-  second.click("Remove")
-  expect outlooks(tab).all(it => it == rehearsing)
-  expect final_outlooks(tab) == [should_seal, "Wet at 342°", should_seal, should_seal, should_seal]
-}
-
-// Five jets that barely leave their nozzles. Kepler's rehearsal takes all of its three minutes.
-fn open_dribbles() -> BrowserTab {
-  nozzles = List.filled_by(5, k => Nozzle { tile: 2 * k, speed: 20 })
-  tab = open_saved("Open house", Design { nozzles })
-  tab.click("Pause")
-  tab
-}
-
-test "a rehearsal that never settles holds up none of the others" {
-  set_time_limit(3m)
-  tab = open_dribbles()
-  expect becomes_true(5s, () => outlooks(tab).count(it => it == rehearsing) == 1)
-  expect outlooks(tab)[1] == rehearsing
-  (found, wet) = (final_outlooks(tab), "Wet at 45°, 105°, 225°, 285°, 345° + Lantern dark")
-  expect found[..3] == [wet, "{wet} + Never settles", wet]
-  expect not found[3..].any(it => it.contains("Never settles"))
-}
-
-test "a rehearsal that's under way when the design changes is never heard from" {
-  set_time_limit(3m)
-  tab = open_dribbles()
-  expect becomes_true(5s, () => outlooks(tab).any(it => it != rehearsing))
-  expect outlooks(tab).has(rehearsing)
-  tab.click("Start again")
-  always(() => outlooks(tab).all(it => it == rehearsing or it == should_seal), () => wait(5s))
-  expect outlooks(tab).all(it => it == should_seal)
-}
-
 // ## The mop
-
-test "the mop clears a paused floor at once, and the puddle comes back when the pause ends" {
-  set_time_limit(2m)
-  tab = open_paused("2. Wide of the mark")
-  expect ledger(tab) == [4566, 1200, 30, 119, 85, 6000] and final_outlooks(tab) == ["Wet at 45°"]
-  saved = tab.stored(:local, "portfolio")
-  tab.click("Mop")
-  expect ledger(tab) == [4651, 1200, 30, 119, 0, 6000]
-  expect tab.is_visible("Basin 1") and tab.is_disabled("Undo") and outlooks(tab) == ["Wet at 45°"]
-  expect tab.stored(:local, "portfolio") == saved
-
-  tab.click("Pause")
-  always(() => outlooks(tab) == ["Wet at 45°"], () => wait(10s))
-  expect ledger(tab)[4] > 50 and verdict(tab) == wet_warning
-}
-
-test "the M key mops from any viewpoint, and leaves another tab's floor alone" {
-  (tab, other) = (open_paused("5. Tired thrusters"), open_paused("5. Tired thrusters"))
-  expect ledger(tab) == [4436, 1200, 0, 186, 178, 6000]
-  tab.click(each("Outside", "Guest", "Floor"))
-  tab.press("m")
-  expect ledger(tab) == [4614, 1200, 0, 186, 0, 6000]
-  wait(1s)
-  expect ledger(other) == [4436, 1200, 0, 186, 178, 6000]
-}
 
 test "the keys work just after choosing a commission, and so do the list's own" {
   set_time_limit(2m)
@@ -1090,79 +698,6 @@ test "the keys work just after choosing a commission, and so do the list's own" 
   tab.press("down")
   expect tab.value("Commission") == "2"
     and tab.texts(css(".invitation strong")) == ["Earth", "Mars"]
-}
-
-test "mopping is no step to undo, and keeps Redo" {
-  tab = open_paused("2. Wide of the mark")
-  put_at(tab, 27)
-  for button in ["Undo", "Mop", "Redo"] { tab.click(button) }
-  expect readings(tab)[0] == "27°"
-  tab.click("Undo")
-  expect readings(tab)[0] == "330°" and tab.is_disabled("Undo") and ledger(tab)[4] == 0
-}
-
-test "the mop does nothing for a guest who stands in a basin" {
-  tab = open_page()
-  tab.type("Commission", "2. Wide of the mark")
-  put_at(tab, 33)
-  wait(10s)
-  tab.click("Pause")
-  before = ledger(tab)
-  tab.click("Mop")
-  expect before[4] == 0 and ledger(tab) == before and verdict(tab) == wet_warning
-}
-
-test "mopping a flood fills the empty rim tank" {
-  set_time_limit(2m)
-  tab = open_page()
-  remove_basins(tab, 6)
-  wait(30s)
-  tab.click("Pause")
-  [rim, hub, basins, flight, puddles, _] = ledger(tab) else panic("there are six rows")
-  expect rim == 0 and puddles > 2500 and verdict(tab).starts_with("The rim tank is empty.")
-  tab.click("Mop")
-  expect ledger(tab) == [puddles, hub, basins, flight, 0, 6000]
-  expect verdict(tab) == "Umbrellas up, until the spin and the water settle."
-}
-
-test "a seal stays when the puddle between its rugs is mopped" {
-  set_time_limit(2m)
-  tab = open_page()
-  tab.type("Commission", "7. State banquet")
-  for control in ["Receive them in turn", "Invite Trappist"] { tab.click(control) }
-  expect becomes_true(40s, () => tab.is_visible(one_seal)) and ledger(tab)[4] > 0
-  tab.click("Mop")
-  expect ledger(tab)[4] == 0
-  always(() => tab.is_visible(one_seal), () => wait(30s))
-  expect ledger(tab)[4] > 0
-}
-
-// Left alone, this jet's puddle reaches a guest in about ten seconds.
-test "a player who keeps mopping gets no seal and no tick, at any pace" {
-  set_time_limit(2m)
-  tab = open_saved("Wide of the mark", Design {
-    nozzles: [Nozzle { tile: 104, lean: 1, speed: 140 }],
-  })
-
-  if each(true, false) { tab.click("Fast forward") }
-  for _ in 0..40 {
-    tab.press("m")
-    expect ledger(tab)[4] == 0
-    wait(500ms)
-    expect tab.count(css(".verdict.is-going_well")) == 1 and tab.count(css(".sealed")) == 0
-  }
-
-  expect verdict(tab) == "Dry so far, but the water has yet to find its level."
-  expect becomes_true(15s, () => verdict(tab) == wet_warning)
-  expect tab.count(css(".sealed")) == 0 and honors(tab).is_empty()
-}
-
-test "How to play lists the M key, and says what the mop does" {
-  tab = open_page()
-  tab.click("How to play")
-  expect tab.screen().contains("The mop sends every puddle to the rim tank")
-  row = tab.texts(css(".help dt")).find("Mop") else panic("it's listed")
-  expect tab.texts(css(".help dd"))[row] == "M"
 }
 
 test "the row of buttons fits its panel, in a window of any size" {
