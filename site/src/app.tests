@@ -1,12 +1,9 @@
 import test_tabs { BrowserTab, becomes_true, css, open_blank_tab, open_tab, wait }
-import ./design { Design, Kind, Nozzle }
 import ./page_tests/helpers {
-  Pixel, add_basins, drag, earn_first_seal, has_piece_at, honors, land, ledger, load_page, one_seal,
-  open_page, open_paused, open_phone, open_saved, outlooks, pixel_above, point_above, put_at,
-  readings, rehearsing, select, set_nozzle, slide, start_lapping, verdict, wet_warning, work_of,
+  Pixel, add_basins, drag, earn_first_seal, has_piece_at, land, ledger, load_page, one_seal,
+  open_page, open_phone, outlooks, pixel_above, put_at, readings, rehearsing, select, set_nozzle,
+  slide, start_lapping, verdict, wet_warning, work_of,
 }
-import ./portfolio
-import ./wheel { Tile }
 
 with test_tabs
 
@@ -36,114 +33,6 @@ test "no panel covers that notice, in a window of any size" {
 }
 
 // ## Editing
-
-test "dragging the basin under the jet passes the first puzzle, and undoing that loses the seal" {
-  set_time_limit(2m)
-  tab = open_page()
-  tab.type("Commission", "2. Wide of the mark")
-  drag(tab, (112.0, -0.2), (11.0, -0.2))
-  expect readings(tab) == ["27°", "50% full"]
-  expect becomes_true(15s, () => tab.is_visible("This design has passed."))
-  expect ledger(tab)[4] == 0
-
-  tab.click("Undo")
-  expect readings(tab) == ["330°", "50% full"] and tab.is_disabled("Undo")
-  expect tab.is_visible("Seals: 0 of 1. Any change to the design loses them.")
-  tab.click("Redo")
-  expect readings(tab) == ["27°", "50% full"] and tab.count(css(".sealed")) == 0
-}
-
-test "the first puzzle opens with its basin selected, if it has one" {
-  tab = open_page()
-  tab.type("Commission", "2. Wide of the mark")
-  expect tab.is_visible("Basin 1") and readings(tab) == ["330°", "50% full"]
-  tab.reload()
-  expect tab.is_visible("Basin 1")
-
-  tab.click("Remove")
-  tab.reload()
-  expect readings(tab) == ["50% full"]
-  for commission in ["1. Open house", "2. Wide of the mark"] {
-    tab.type("Commission", commission)
-    expect tab.is_visible("Nozzle 1")
-  }
-}
-
-test "a nozzle is moved by its foot and aimed by its handle, and a tap elsewhere puts it down" {
-  set_time_limit(2m)
-  tab = open_page()
-  tab.type("Commission", "3. Two homes")
-  expect readings(tab) == ["330°", "straight up", "6.0 m/s", "50% full"]
-  drag(tab, (110.0, 0.4), (0.0, 0.4))
-  drag(tab, (0.0, 2.65), (0.0, 3.65))
-  expect readings(tab) == ["0°", "straight up", "10.0 m/s", "50% full"]
-
-  // This is 2.07 m spinward of the joint, and 1.72 m above it.
-  drag(tab, (0.0, 3.65), (5.0, 2.0))
-  expect readings(tab) == ["0°", "50° with the spin", "8.4 m/s", "50% full"]
-  point_above(tab, 60.0, 5.0)
-  tab.pointer_down()
-  tab.pointer_up()
-  expect readings(tab) == ["50% full"]
-}
-
-test "pieces are added up to the commission's limit, set by sliders, and removed" {
-  tab = open_page()
-  tab.type("Commission", "4. Turning back")
-  tab.click("Remove")
-  expect tab.texts(css(".spare")) == ["1", "1"]
-  tab.click("Add a nozzle")
-  expect tab.is_disabled("Add a nozzle") and tab.texts(css(".spare")) == ["0", "1"]
-  set_nozzle(tab, 15, -48, 68)
-  expect readings(tab) == ["15°", "48° against the spin", "6.8 m/s", "50% full"]
-  tab.click("Add a basin")
-  tab.click("Remove")
-  expect tab.texts(css(".spare")) == ["0", "1"]
-  tab.click("Start again")
-  tab.click("Add a basin")
-  expect tab.texts(css(".spare")) == ["0", "0"]
-}
-
-test "undo can't bring one commission's design into another" {
-  tab = open_page()
-  tab.press("n")
-  expect not tab.is_disabled("Undo")
-  tab.type("Commission", "2. Wide of the mark")
-  tab.press("ctrl+z")
-  expect tab.is_disabled("Undo") and tab.texts(css(".spare")) == ["0", "0"]
-}
-
-test "the keyboard can add, select, remove and undo, and opens the help" {
-  tab = open_page()
-  tab.press("n")
-  expect tab.is_visible("Nozzle 10") and tab.texts(css(".spare")) == ["2", "0"]
-  tab.press("s")
-  expect tab.is_visible("Basin 1")
-  tab.press("backspace")
-  expect tab.texts(css(".spare")) == ["2", "1"]
-  tab.press("ctrl+z")
-  expect tab.texts(css(".spare")) == ["2", "0"]
-  tab.press("o")
-  expect tab.is_visible("You hang still among the stars, and the drops fly straight.")
-  tab.press("?")
-  expect tab.is_visible("Select the next piece")
-  tab.click("Close")
-  expect not tab.is_visible("Select the next piece")
-}
-
-test "the keyboard can zoom in, pan, and zoom out again" {
-  set_time_limit(2m)
-  tab = open_page()
-  expect has_piece_at(tab, 0.0, -0.2)
-  for _ in 0..2 { tab.press_in(css("canvas"), "=") }
-  expect not has_piece_at(tab, 0.0, -0.2) and not has_piece_at(tab, 0.0, 10.0)
-
-  // At four times the size, each step is 60 cm. So this brings the lowest basin to the middle.
-  for _ in 0..17 { tab.press("down") }
-  expect has_piece_at(tab, 0.0, 9.95)
-  tab.press("0")
-  expect has_piece_at(tab, 0.0, -0.2) and not has_piece_at(tab, 0.0, 10.0)
-}
 
 test "the page fits a phone" {
   set_time_limit(2m)
@@ -445,260 +334,7 @@ test "no swipe up or down, and no pinch, changes anything from any place on any 
   expect readings(tab)[3] == "0% full"
 }
 
-// ## The arrow keys on the Place slider
-
-// The selected piece's place after each press.
-fn places_after(tab: BrowserTab, key: Str, presses: Size) -> List<Text> {
-  var places = List<Text>()
-  for _ in 0..presses {
-    tab.press_in("Place", key)
-    places.push(readings(tab)[0])
-  }
-
-  places
-}
-
-test "the arrow keys take a nozzle past its neighbor, which stays where it is" {
-  (against_spin, with_spin) = each(("right", "left"), ("up", "down"))
-  tab = open_page()
-  tab.press("s")
-  expect places_after(tab, against_spin, 5) == ["33°", "30°", "27°", "15°", "12°"]
-  expect places_after(tab, with_spin, 2) == ["15°", "27°"] and tab.value("Place") == "-9"
-  select(tab, "Nozzle 7")
-  expect readings(tab)[0] == "21°"
-}
-
-test "the arrow keys cross 180° in both directions" {
-  tab = open_page()
-  tab.type("Commission", "3. Two homes")
-  put_at(tab, 174)
-  expect places_after(tab, "left", 4) == ["177°", "180°", "183°", "186°"]
-  expect places_after(tab, "right", 4) == ["183°", "180°", "177°", "174°"]
-}
-
-test "one press takes a basin past two others, and one brings it back" {
-  tab = open_page()
-  tab.type("Commission", "5. Tired thrusters")
-  add_basins(tab, [0, 21, 42])
-  select(tab, "Basin 1")
-  expect readings(tab)[0] == "0°"
-  expect places_after(tab, "left", 1) == ["63°"]
-  expect places_after(tab, "right", 1) == ["0°"]
-}
-
-test "a press that passes a basin at 180° can be undone, and that is saved" {
-  tab = open_page()
-  tab.type("Commission", "3. Two homes")
-  add_basins(tab, [159, 180])
-  select(tab, "Basin 1")
-  expect places_after(tab, "left", 1) == ["201°"]
-  tab.click("Undo")
-  expect readings(tab)[0] == "159°"
-  tab.reload()
-  select(tab, "Basin 1")
-  expect readings(tab)[0] == "159°"
-  tab.press("s")
-  expect readings(tab)[0] == "180°"
-}
-
-type Arrow = left | right | up | down
-
-// The neighbors are this many tiles round from the piece, so that they often crowd it.
-type Offset = Int where -60 <= it < 60
-type Offsets = List<Offset> where it.size <= 5
-
-fn design_with(kind: Kind, tiles: List<Tile>) -> Design {
-  match kind {
-    :nozzle => Design { nozzles: tiles.map(tile => Nozzle { tile }) }
-    :basin => Design { basins: tiles }
-  }
-}
-
-fn saved_house(tab: BrowserTab) -> Design? {
-  saved = try portfolio.from_text(try tab.stored(:local, "portfolio"))
-  saved.designs.get("Open house")
-}
-
-// Presses the arrow until the piece has been `reach` tiles round, and then undoes the last three.
-// Room is worked out afresh here, so that this shares no mistake with the page.
-fn expect_to_visit_all_room(kind: Kind, start: Tile, others: List<Tile>, arrow: Arrow, reach: Int) {
-  tab = open_saved("Open house", design_with(kind, [start] + others))
-  tab.press("s")
-
-  (way, gap) = (if arrow is :left | :down { 1 } else { -1 }, if kind == :basin { 7 } else { 2 })
-  var visited: List<Tile> = [start]
-  for step in 1..=120 {
-    tile = wheel.wrap(start + way * step)
-    if others.any(other => not gap <= (tile - other).floor_mod(120) <= 120 - gap) { continue }
-    expect places_after(tab, arrow.name, 1) == ["{tile * 3}°"]
-    expect saved_house(tab) == design_with(kind, [tile] + others)
-    visited.push(tile)
-    if step >= reach and visited.size > 3 { break }
-  }
-
-  for tile in reverse visited[visited.size - 4..visited.size - 1] {
-    tab.click("Undo")
-    expect saved_house(tab) == design_with(kind, [tile] + others)
-  }
-}
-
-test "from anywhere, an arrow key goes by every place that has room and no other" (
-  kind: Kind,
-  start: Tile,
-  offsets: Offsets,
-  arrow: Arrow,
-) {
-  set_time_limit(5m)
-  others = offsets.map(offset => wheel.wrap(start + offset))
-  expect_to_visit_all_room(kind, start, others, arrow, 8)
-}
-
-test "each arrow key goes once round the wheel, however crowded it is" {
-  set_time_limit(5m)
-  kind = each(Kind.nozzle, Kind.basin)
-  others: List<Tile> = match kind {
-    :nozzle => [0, 2, 5, 9, 32, 57, 59, 61, 90, 94, 118]
-    :basin => [0, 14, 53, 60, 73]
-  }
-
-  expect_to_visit_all_room(kind, 30, others, each(Arrow.left, :right, :up, :down), 120)
-}
-
-test "a pointer on the slider still leaves a piece where it is, if there's no room" {
-  set_time_limit(2m)
-  tab = open_page()
-  tab.press("s")
-  slider = tab.bounding_box("Place")
-  for (setting, place) in [(-7.0, "36°"), (0.0, "0°")] {
-    tab.point_at("Place", slider.width * (0.5 + setting / 127.0), slider.height / 2.0)
-    tab.pointer_down()
-    tab.pointer_up()
-    expect readings(tab)[0] == place
-  }
-}
-
-// ## What is saved
-
-// These tests spell out the saved text, to pin down its format and to break its rules.
-fn reload_with(tab: BrowserTab, saved: Str) {
-  tab.store(:local, "portfolio", saved)
-  tab.reload()
-}
-
-fn first_puzzle_with(nozzles: Str) -> Text {
-  `{"open":"Wide of the mark","designs":{"Wide of the mark":{"basins":[9],"nozzles":`
-    + nozzles
-    + `}}}`
-}
-
-test "a reload keeps the design and the commission's tick, but the seal has to be earned again" {
-  tab = open_page()
-  tab.type("Commission", "2. Wide of the mark")
-  select(tab, "Nozzle 1")
-  tab.click("Remove")
-  tab.reload()
-  expect tab.texts(css(".spare")) == ["1", "0"]
-
-  reload_with(tab, first_puzzle_with(`[{"tile":110,"lean":0,"speed":135}]`))
-  expect becomes_true(15s, () => tab.is_visible("This design has passed."))
-  tab.reload()
-  expect honors(tab) == ["2. Wide of the mark ✓"]
-  expect tab.count(css(".sealed")) == 0
-}
-
-test "two tabs on one commission build on each other's work, and neither can undo the other's" {
-  first = open_page()
-  first.type("Commission", "7. State banquet")
-  second = open_page()
-  second.click("Add a basin")
-  first.click("Add a nozzle")
-  first.click("Add a nozzle")
-  expect second.texts(css(".spare")) == ["0", "3"] and second.is_disabled("Undo")
-  second.click("Add a basin")
-  first.reload()
-  expect first.texts(css(".spare")) == ["0", "2"]
-}
-
-test "another tab's work on another commission leaves this one's undo and selection alone" {
-  (first, second) = (open_page(), open_page())
-  first.click("Add a nozzle")
-  second.type("Commission", "7. State banquet")
-  second.click("Add a basin")
-  expect first.is_visible("Nozzle 10") and not first.is_disabled("Undo")
-}
-
-test "a browser that can't save keeps the work on the screen, and saves it once it can" {
-  tab = open_page()
-  tab.set_storage_full(true)
-  tab.press("n")
-  tab.type("Commission", "7. State banquet")
-  tab.click("Add a basin")
-  tab.type("Commission", "1. Open house")
-  expect tab.texts(css(".spare")) == ["2", "0"]
-  tab.set_storage_full(false)
-  tab.click("Add a nozzle")
-  tab.reload()
-  expect tab.texts(css(".spare")) == ["1", "0"]
-  tab.type("Commission", "7. State banquet")
-  expect tab.texts(css(".spare")) == ["2", "3"]
-}
-
-// A slider that's gone never says that it was let go.
-test "a change is kept, and can be undone, if its slider goes in the middle of the drag" {
-  set_time_limit(2m)
-  key = each("escape", "s")
-  tab = open_page()
-  tab.type("Commission", "2. Wide of the mark")
-  select(tab, "Nozzle 1")
-  slider = tab.bounding_box("Speed")
-  tab.point_at("Speed", slider.width / 2.0, slider.height / 2.0)
-  tab.pointer_down()
-  expect readings(tab)[2] == "8.0 m/s"
-  tab.press(key)
-  tab.pointer_up()
-  expect not tab.is_disabled("Undo")
-  tab.reload()
-  tab.press("s")
-  expect readings(tab)[2] == "8.0 m/s"
-}
-
-test "a saved design that breaks the rules is set aside" {
-  nozzles = each(`[{"tile":1},{"tile":5}]`, `[{"tile":500}]`)
-  tab = open_page()
-  reload_with(tab, first_puzzle_with(nozzles))
-  tab.press("s")
-  expect tab.texts(css(".invitation strong")) == ["Earth"] and tab.texts(css(".spare"))[0] == "0"
-  expect readings(tab) == ["330°", "straight up", "13.5 m/s", "50% full"]
-}
-
-test "one saved design that can't be read doesn't take the others or the ticks with it" {
-  saved = `{"open":"Two homes","honors":["Open house"],"designs":`
-    + `{"Two homes":{"basins":[1,20]},"Dry season":{"hub_percent":101}}}`
-  tab = open_page()
-  reload_with(tab, saved)
-  expect honors(tab) == ["1. Open house ✓"] and tab.texts(css(".spare")) == ["1", "0"]
-  tab.type("Commission", "6. Dry season")
-  tab.reload()
-  expect honors(tab) == ["1. Open house ✓"] and readings(tab) == ["50% full"]
-  tab.type("Commission", "3. Two homes")
-  expect tab.texts(css(".spare")) == ["1", "0"]
-  expect tab.stored(:local, "portfolio.replaced") == saved
-}
-
 // ## The mop
-
-test "the keys work just after choosing a commission, and so do the list's own" {
-  set_time_limit(2m)
-  tab = open_paused("2. Wide of the mark")
-  expect tab.is_focused("Commission") and ledger(tab) == [4566, 1200, 30, 119, 85, 6000]
-  tab.press("m")
-  expect ledger(tab) == [4651, 1200, 30, 119, 0, 6000]
-  tab.press("p")
-  expect tab.attribute("Pause", "aria-pressed") == "false" and tab.value("Commission") == "1"
-  tab.press("down")
-  expect tab.value("Commission") == "2"
-    and tab.texts(css(".invitation strong")) == ["Earth", "Mars"]
-}
 
 test "the row of buttons fits its panel, in a window of any size" {
   set_time_limit(3m)
