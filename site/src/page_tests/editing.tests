@@ -1,6 +1,9 @@
 // Changing the design with the buttons, the sliders and the mouse.
 import test_tabs { becomes_true, css }
-import ./helpers { drag, ledger, open_page, point_above, readings, select, set_nozzle }
+import ./helpers {
+  drag, earn_first_seal, has_piece_at, ledger, one_seal, open_page, point_above, readings, select,
+  set_nozzle, work_of,
+}
 
 with test_tabs
 
@@ -35,6 +38,26 @@ test "pieces are added up to the commission's limit, set by sliders, and removed
   tab.click("Start again")
   tab.click("Add a basin")
   expect tab.texts(css(".spare")) == ["0", "0"]
+}
+
+test "Start again brings back the sketch and selects nothing, and is one step to undo" {
+  tab = open_page()
+  tab.type("Commission", "3. Two homes")
+  for place in ["0°", "36°"] {
+    tab.click("Add a basin")
+    expect readings(tab)[0] == place
+  }
+
+  tab.type("Pump to the hub", "60")
+  tab.click("Start again")
+  expect tab.texts(css(".spare")) == ["0", "2"] and readings(tab) == ["50% full"]
+  expect tab.count(css(".workshop h2")) == 0
+
+  tab.click("Undo")
+  for (basin, place) in [("Basin 1", "0°"), ("Basin 2", "36°")] {
+    select(tab, basin)
+    expect readings(tab) == [place, "60% full"] and tab.count(css(".workshop h2")) == 1
+  }
 }
 
 test "undo can't bring one commission's design into another" {
@@ -99,4 +122,40 @@ test "a nozzle is moved by its foot and aimed by its handle, and a tap elsewhere
   tab.pointer_down()
   tab.pointer_up()
   expect readings(tab) == ["50% full"]
+}
+
+// A test's right button can only click. A page that let it take hold would also select the piece.
+test "the right button takes hold of nothing, and puts nothing down" {
+  set_time_limit(2m)
+  tab = open_page()
+  tab.type("Commission", "2. Wide of the mark")
+  for tile in [110.0, 9.0] {
+    point_above(tab, tile, -0.25)
+    tab.right_click(css("canvas"))
+    expect tab.is_visible("Basin 1") and readings(tab)[0] == "330°" and tab.is_disabled("Undo")
+  }
+
+  select(tab, "Nozzle 1")
+  expect has_piece_at(tab, 110.0, -0.25)
+  tab.right_click(css("canvas"))
+  expect tab.is_visible("Nozzle 1")
+}
+
+// A test can only turn the mouse's wheel over the canvas's middle, where the axle is at first.
+test "scrolling zooms in on what is under the pointer, and changes nothing else" {
+  set_time_limit(2m)
+  tab = open_page()
+  earn_first_seal(tab)
+  before = work_of(tab)
+  expect has_piece_at(tab, 60.0, -0.25)
+  tab.scroll_by(css("canvas"), 0.0, -300.0)
+  expect not has_piece_at(tab, 60.0, -0.25)
+
+  // These keys bring the bottom basin to the middle. Zooming in then widens its bowl around that.
+  for key in ["0", "=", "="] { tab.press_in(css("canvas"), key) }
+  for _ in 0..17 { tab.press("down") }
+  expect has_piece_at(tab, 0.0, 10.0) and not has_piece_at(tab, 30.0, 2.7)
+  tab.scroll_by(css("canvas"), 0.0, -300.0)
+  expect has_piece_at(tab, 0.0, 10.0) and has_piece_at(tab, 30.0, 2.7)
+  expect tab.is_disabled("Undo") and tab.is_visible(one_seal) and work_of(tab) == before
 }

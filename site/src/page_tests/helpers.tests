@@ -126,6 +126,17 @@ pub fn remove_basins(tab: BrowserTab, count: Size) {
   }
 }
 
+pub fn solve_banquet(tab: BrowserTab) {
+  tab.type("Commission", "7. State banquet")
+  set_nozzle(tab, 300, 35, 90)
+  for (degrees, lean, speed) in [(90, -44, 52), (216, -52, 113)] {
+    tab.click("Add a nozzle")
+    set_nozzle(tab, degrees, lean, speed)
+  }
+
+  add_basins(tab, [0, 69, 180, 327])
+}
+
 // From 10.7 to 10.9 m/s, this jet's puddle laps at a rug.
 pub fn start_lapping(tab: BrowserTab, speed: Str) {
   tab.type("Commission", "2. Wide of the mark")

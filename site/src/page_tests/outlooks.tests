@@ -3,7 +3,7 @@ import test_tabs { BrowserTab, becomes_true, css, wait }
 import ../design { Design, Nozzle }
 import ./helpers {
   add_basins, final_outlooks, honors, ledger, open_page, open_paused, open_saved, outlooks, put_at,
-  rehearsing, remove_basins, select, set_nozzle, should_seal,
+  rehearsing, remove_basins, select, set_nozzle, should_seal, solve_banquet,
 }
 
 with test_tabs
@@ -117,14 +117,7 @@ test "no way of watching restarts a rehearsal or changes what it finds, and none
 test "the banquet's answer should seal, then does, until another tab takes a basin away" {
   set_time_limit(3m)
   tab = open_page()
-  tab.type("Commission", "7. State banquet")
-  set_nozzle(tab, 300, 35, 90)
-  for (degrees, lean, speed) in [(90, -44, 52), (216, -52, 113)] {
-    tab.click("Add a nozzle")
-    set_nozzle(tab, degrees, lean, speed)
-  }
-
-  add_basins(tab, [0, 69, 180, 327])
+  solve_banquet(tab)
   expect final_outlooks(tab).count(it => it == should_seal) == 5
   expect tab.is_visible("Seals: 0 of 5. Any change to the design loses them.")
   for seals in 1..=5 {
@@ -168,4 +161,22 @@ test "a rehearsal that's under way when the design changes is never heard from" 
   tab.click("Start again")
   always(() => outlooks(tab).all(it => it == rehearsing or it == should_seal), () => wait(5s))
   expect outlooks(tab).all(it => it == should_seal)
+}
+
+test "another commission starts a rehearsal again, though the design and the guests are the same" {
+  set_time_limit(2m)
+  tab = open_paused("2. Wide of the mark")
+  put_at(tab, 27)
+  tab.type("Commission", "3. Two homes")
+  set_nozzle(tab, 330, 0, 135)
+  add_basins(tab, [27])
+
+  // A rehearsal starts after 100 ms, and a test's worker takes 10 more.
+  tab.type("Commission", "2. Wide of the mark")
+  wait(105ms)
+  expect outlooks(tab) == [rehearsing]
+  tab.type("Commission", "3. Two homes")
+  expect final_outlooks(tab) == ["Wet at 18°", "Wet at 21°, 60°"]
+  tab.type("Commission", "2. Wide of the mark")
+  expect final_outlooks(tab) == [should_seal]
 }

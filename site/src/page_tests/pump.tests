@@ -1,7 +1,7 @@
 // Pumping water to the hub.
 import test_tabs { BrowserTab, becomes_true, css, wait }
 import ../design { Design, Nozzle }
-import ./helpers { ledger, one_seal, open_page, open_saved, verdict }
+import ./helpers { ledger, one_seal, open_page, open_saved, verdict, wet_warning }
 
 with test_tabs
 
@@ -13,6 +13,16 @@ test "pumping water to the hub makes everyone heavier" {
   expect ledger(tab)[1] == 2400
   expect tab.texts(css(".spin *")) == ["1.09 g", "9.87 turns a minute"]
   expect verdict(tab) == "The guests feel too heavy. Let some water out of the hub."
+}
+
+test "a full hub makes up for tired thrusters, and then the sketch wets a guest" {
+  tab = open_page()
+  tab.type("Commission", "5. Tired thrusters")
+  expect tab.texts(css("#gravity")) == ["1.47 g"]
+  expect verdict(tab) == "The guests feel too light. Pump more water to the hub."
+  tab.type("Pump to the hub", "100")
+  wait(10s)
+  expect tab.texts(css("#gravity")) == ["1.61 g"] and verdict(tab) == wet_warning
 }
 
 // The house's twelve nozzles, which all throw at the hub, with Trappist staying.

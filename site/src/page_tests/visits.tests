@@ -1,7 +1,7 @@
 // Receiving the delegations: what the panels say of a visit, and when a seal comes.
 import test_tabs { becomes_true, css, open_blank_tab, wait }
 import ../design { Design, Nozzle }
-import ./helpers { honors, ledger, open_page, open_saved, remove_basins, verdict }
+import ./helpers { honors, ledger, open_page, open_saved, remove_basins, solve_banquet, verdict }
 
 with test_tabs
 
@@ -36,6 +36,15 @@ test "the house fountain passes after its fifth seal, and not before" {
   expect tab.texts(css(".invitation strong")) == ["Earth"]
   expect verdict(tab) == "A guest is getting wet!"
   expect ledger(tab)[4] > 50 and honors(tab) == ["1. Open house ✓"]
+}
+
+test "the last commission is passed like any other, but has no next one" {
+  set_time_limit(3m)
+  tab = open_page()
+  solve_banquet(tab)
+  tab.click("Fast forward")
+  expect becomes_true(40s, () => tab.is_visible("This design has passed."))
+  expect honors(tab) == ["7. State banquet ✓"] and not tab.is_visible("Next commission")
 }
 
 test "two tabs with different viewpoints count the same water in every place" {
