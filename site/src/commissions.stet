@@ -20,7 +20,7 @@ fn party(guests: Delegation, rugs: List<Tile>, lantern: (Tile, F64)) -> Visit {
 }
 
 // Each of these jets finds a basin or the hub at all five spins, though seldom the same one.
-fn open_house() -> Commission {
+pub fn open_house() -> Commission {
   arches = List.filled_by(6, k => Nozzle { tile: 12 + 20 * k, lean: -52, speed: 113 })
   curls = List.filled_by(3, k => Nozzle { tile: 7 + 40 * k, lean: -44, speed: 52 })
   rugs: List<Tile> = [115, 15, 35, 55, 75, 95]
@@ -40,7 +40,7 @@ fn open_house() -> Commission {
   }
 }
 
-fn wide_of_the_mark() -> Commission {
+pub fn wide_of_the_mark() -> Commission {
   Commission {
     title: "Wide of the mark",
     brief: "The last designer thought that what goes up comes straight down. Drag the basin to where the water really lands.",
@@ -52,7 +52,7 @@ fn wide_of_the_mark() -> Commission {
   }
 }
 
-fn two_homes() -> Commission {
+pub fn two_homes() -> Commission {
   Commission {
     title: "Two homes",
     brief: "One jet has to light two lanterns, at two spins. Drag its handle until each dotted line meets its own lantern, and then catch both.",
@@ -63,7 +63,7 @@ fn two_homes() -> Commission {
   }
 }
 
-fn turning_back() -> Commission {
+pub fn turning_back() -> Commission {
   Commission {
     title: "Turning back",
     brief: "There is only one basin, and it has to do for both. A jet that leans against the spin will loop back on itself.",
@@ -77,7 +77,7 @@ fn turning_back() -> Commission {
   }
 }
 
-fn tired_thrusters() -> Commission {
+pub fn tired_thrusters() -> Commission {
   Commission {
     title: "Tired thrusters",
     brief: "The thrusters fall 4% short of every spin. Make up the rest by pumping water to the hub.",
@@ -92,7 +92,7 @@ fn tired_thrusters() -> Commission {
   }
 }
 
-fn dry_season() -> Commission {
+pub fn dry_season() -> Commission {
   Commission {
     title: "Dry season",
     brief: "The basins are away for polishing, and the floor is crowded. There is one other place where water can land.",
@@ -106,7 +106,7 @@ fn dry_season() -> Commission {
   }
 }
 
-fn state_banquet() -> Commission {
+pub fn state_banquet() -> Commission {
   Commission {
     title: "State banquet",
     brief: "Everyone is coming. You can't catch it all, so spill it where nobody stands.",

@@ -1,6 +1,9 @@
 import ./design { Kind }
+import ./fixtures { creeping_puddle, jet, solution_to }
 import ./station { Station }
 import ./tour { Tour }
+
+const puzzles = all.filter(commission => commission != open_house())
 
 // Receives each delegation in turn, for as long as any of them could need.
 fn after_every_visit(commission: Commission, design: Design) -> Station {
@@ -15,43 +18,26 @@ fn after_every_visit(commission: Commission, design: Design) -> Station {
   station
 }
 
-fn jet(tile: Tile, lean: design.Lean, speed: design.Speed) -> Nozzle {
-  Nozzle { tile, lean, speed }
-}
-
-const solutions: List<Design> = [
-  all[0].sketch,
-  Design { nozzles: [jet(110, 0, 135)], basins: [9] },
-  Design { nozzles: [jet(110, -14, 92)], basins: [0, 14] },
-  Design { nozzles: [jet(5, -48, 68)], basins: [116] },
-  Design { nozzles: [jet(100, 15, 80), jet(40, -30, 110)], basins: [3, 44, 91], hub_percent: 100 },
-  Design { nozzles: [jet(7, -37, 138)] },
-  Design {
-    nozzles: [jet(100, 35, 90), jet(30, -44, 52), jet(72, -52, 113)],
-    basins: [0, 23, 60, 109],
-  },
-]
-
 test "every commission can be passed with what it allows" {
   set_time_limit(2m)
-  index = each(0..all.size)
-  expect all[index].allows(solutions[index])
-  expect after_every_visit(all[index], solutions[index]).has_passed()
+  commission = each(all)
+  expect commission.allows(solution_to(commission))
+  expect after_every_visit(commission, solution_to(commission)).has_passed()
 }
 
 test "after the house fountain, no sketch passes as it stands" {
   set_time_limit(2m)
-  index = each(1..all.size)
-  expect all[index].allows(all[index].sketch)
-  expect not after_every_visit(all[index], all[index].sketch).has_passed()
+  commission = each(puzzles)
+  expect commission.allows(commission.sketch)
+  expect not after_every_visit(commission, commission.sketch).has_passed()
 }
 
 // The house fountain and "Turning back" both leave a spill on a rug as the spin changes.
 test "a solution keeps its seals, and its guests dry, however often they come back" {
   set_time_limit(2m)
-  index = each(0..all.size)
-  var station = after_every_visit(all[index], solutions[index])
-  for visit in all[index].visits + all[index].visits.reversed() {
+  commission = each(all)
+  var station = after_every_visit(commission, solution_to(commission))
+  for visit in commission.visits + commission.visits.reversed() {
     station.receive(visit.guests)
     for tick in 0..1800 {
       station.step()
@@ -61,10 +47,10 @@ test "a solution keeps its seals, and its guests dry, however often they come ba
   }
 }
 
-// Each of these once passed, and then wet a guest with a puddle that was still spreading.
+// Each of these keeps the guests dry for six seconds, and then wets one as its puddle spreads.
 test "a puddle that's on its way to a guest earns no seal" {
-  var station =
-    Station.new(all[1], Design { nozzles: [each(jet(100, -34, 115), jet(104, 1, 140))] })
+  design = each(creeping_puddle, Design { nozzles: [jet(100, -34, 115)] })
+  var station = Station.new(wide_of_the_mark(), design)
   var was_wet = false
   for _ in 0..4000 {
     station.step()
@@ -76,8 +62,8 @@ test "a puddle that's on its way to a guest earns no seal" {
 }
 
 test "tired thrusters can't earn a seal without the pump" {
-  unpumped = Design { ..solutions[4], hub_percent: 50 }
-  station = after_every_visit(all[4], unpumped)
+  unpumped = Design { ..solution_to(tired_thrusters()), hub_percent: 50 }
+  station = after_every_visit(tired_thrusters(), unpumped)
   expect station.trial.sealed.is_empty() and station.report().verdict() == :too_light
 }
 
@@ -88,12 +74,12 @@ test "no two commissions have the same title" {
 
 // A seal is a delegation's, so one that came twice would only be tried once.
 test "no delegation comes twice to a commission" {
-  visits = all[each(0..all.size)].visits
+  visits = each(all).visits
   expect Set.of(visits.map(visit => visit.guests)).size == visits.size
 }
 
 test "pieces can be added until the commission has no more, and start clear of the rugs" {
-  commission = all[each(1..all.size)]
+  commission = each(puzzles)
   var design = Design {}
   for kind in [Kind.basin, :nozzle] {
     while commission.add(kind, edit design) is not none {}
@@ -125,24 +111,33 @@ fn fingerprint(commission: Commission, design: Design) -> Int {
   digest
 }
 
-// These were recorded before there was a mop.
-test "a player who never mops gets what they always did, at every tick" {
+// These recorded figures pin down every tick, so any change to how water moves or how a run is
+// judged shows here. They're in the order of the commissions.
+test "left alone, each sketch and each solution runs its first minute exactly as recorded" {
   set_time_limit(2m)
   expect all.map(commission => fingerprint(commission, commission.sketch))
     == [605344773, 255940601, 589571558, 303529420, 835888232, 652516595, 994168942]
-  expect List.filled_by(all.size - 1, k => fingerprint(all[k + 1], solutions[k + 1]))
+  expect puzzles.map(commission => fingerprint(commission, solution_to(commission)))
     == [624780991, 815298688, 690878710, 471817398, 14678608, 167304958]
 }
 
-// These were recorded before the pump could outdo twelve jets.
-test "the house fountain and each solution pass at the tick that they always did" {
+// These recorded figures pin down how long a player waits for a pass, with the guests in turn.
+test "each solution passes at its recorded tick" {
   set_time_limit(2m)
-  index = each(0..all.size)
-  var station = Station.new(all[index], solutions[index]), guide = Tour {}
+  (commission, tick) = each(
+    (open_house(), 5239),
+    (wide_of_the_mark(), 569),
+    (two_homes(), 1568),
+    (turning_back(), 1934),
+    (tired_thrusters(), 2072),
+    (dry_season(), 1315),
+    (state_banquet(), 4998),
+  )
+  var station = Station.new(commission, solution_to(commission)), guide = Tour {}
   while not station.has_passed() {
     station.step()
     guide.step(edit station)
   }
 
-  expect station.tick == [5239, 569, 1568, 1934, 2072, 1315, 4998][index]
+  expect station.tick == tick
 }

@@ -1,15 +1,10 @@
 import ./commissions
 import ./design { Nozzle, Percent }
+import ./fixtures { dribbles, jet, row_of_jets, solution_to }
 
-fn jet(degrees: Int, lean: design.Lean, speed: design.Speed) -> Nozzle {
-  Nozzle { tile: Tile(degrees / 3), lean, speed }
-}
-
-fn places(degrees: [Int]) -> List<Tile> { degrees.map(place => Tile(place / 3)) }
-
-// A band runs with the spin from one place to the other, and includes both.
-fn band(from: Int, to: Int) -> List<Tile> {
-  List.filled_by((to - from).floor_mod(360) / 3 + 1, k => wheel.wrap(from / 3 + k)).sorted()
+// A band runs with the spin from one tile to the other, and includes both.
+fn band(from: Tile, to: Tile) -> List<Tile> {
+  List.filled_by((to - from).floor_mod(120) + 1, k => wheel.wrap(from + k)).sorted()
 }
 
 fn outlooks(commission: Commission, design: Design) -> List<Outlook> {
@@ -19,29 +14,30 @@ fn outlooks(commission: Commission, design: Design) -> List<Outlook> {
   })
 }
 
-fn wide_of_the_mark(nozzles: List<Nozzle>, basin: Int) -> Outlook {
-  outlooks(commissions.all[1], Design { nozzles, basins: places([basin]) })[0]
+fn first_puzzle(nozzles: List<Nozzle>, basin: Tile) -> Outlook {
+  outlooks(commissions.wide_of_the_mark(), Design { nozzles, basins: [basin] })[0]
 }
 
 test "a guest is wet from a puddle, from a basin, or from a puddle that only laps at the rug" {
-  wet = Outlook { ending: :level, wet_rugs: places([45]) }
-  expect wide_of_the_mark([jet(330, 0, 135)], 330) == Outlook { ..wet, puddles: band(0, 57) }
-  expect wide_of_the_mark([jet(330, 0, 135)], 27) == Outlook { ending: :sealed }
-  expect wide_of_the_mark([jet(330, 0, 135)], 33) == wet
+  wet = Outlook { ending: :level, wet_rugs: [15] }
+  expect first_puzzle([jet(110, 0, 135)], 110) == Outlook { ..wet, puddles: band(0, 19) }
+  expect first_puzzle([jet(110, 0, 135)], 9) == Outlook { ending: :sealed }
+  expect first_puzzle([jet(110, 0, 135)], 11) == wet
 
   dark = Outlook { ending: :level, is_lantern_dark: true }
-  expect wide_of_the_mark([jet(330, 0, 107)], 330)
-    == Outlook { ..dark, wet_rugs: places([45]), puddles: band(342, 42) }
-  expect wide_of_the_mark([], 330) == dark
+  expect first_puzzle([jet(110, 0, 107)], 110)
+    == Outlook { ..dark, wet_rugs: [15], puddles: band(114, 14) }
+  expect first_puzzle([], 110) == dark
 }
 
 test "each delegation is rehearsed at its own spin, on its own rugs" {
-  (homes, nozzles, seals) = (commissions.all[2], [jet(330, -14, 92)], Outlook { ending: :sealed })
-  expect outlooks(homes, Design { nozzles, basins: places([0]) })
-    == [seals, Outlook { ending: :level, wet_rugs: places([21, 60]), puddles: band(15, 72) }]
-  expect outlooks(homes, Design { nozzles, basins: places([42]) })
-    == [Outlook { ending: :level, wet_rugs: places([18]), puddles: band(330, 27) }, seals]
-  expect outlooks(homes, Design { nozzles, basins: places([0, 42]) }) == [seals, seals]
+  (homes, seals) = (commissions.two_homes(), Outlook { ending: :sealed })
+  nozzles = solution_to(homes).nozzles
+  expect outlooks(homes, Design { nozzles, basins: [0] })
+    == [seals, Outlook { ending: :level, wet_rugs: [7, 20], puddles: band(5, 24) }]
+  expect outlooks(homes, Design { nozzles, basins: [14] })
+    == [Outlook { ending: :level, wet_rugs: [6], puddles: band(110, 9) }, seals]
+  expect outlooks(homes, Design { nozzles, basins: [0, 14] }) == [seals, seals]
 }
 
 test "one percent more in the hub makes up for tired thrusters" {
@@ -49,16 +45,13 @@ test "one percent more in the hub makes up for tired thrusters" {
     (Percent(74), Outlook { ending: :level, is_too_light: true }),
     (Percent(75), Outlook { ending: :sealed }),
   )
-  nozzles = [jet(300, 15, 80), jet(120, -30, 110)]
-  expect outlooks(commissions.all[4], Design {
-    nozzles,
-    basins: places([9, 132, 273]),
-    hub_percent,
-  }) == [Outlook { ..luna, puddles: band(291, 348) }, luna]
+  tired = commissions.tired_thrusters()
+  expect outlooks(tired, Design { ..solution_to(tired), hub_percent })
+    == [Outlook { ..luna, puddles: band(97, 116) }, luna]
 }
 
-const house = commissions.all[0]
-const everyone = places([45, 105, 165, 225, 285, 345])
+const house = commissions.open_house()
+const everyone: List<Tile> = [15, 35, 55, 75, 95, 115]
 
 test "a wrong spin doesn't hide a wet guest" {
   set_time_limit(2m)
@@ -71,26 +64,22 @@ test "without its basins, the house fountain runs the tank dry at three of its s
   set_time_limit(2m)
   found = outlooks(house, Design { ..house.sketch, basins: [] })
   expect found.map(it => it.ending == :tank_dry) == [true, true, false, false, true]
-  expect found[2].wet_rugs == places([105, 225, 345]) and found[3].wet_rugs == everyone
+  expect found[2].wet_rugs == [35, 75, 115] and found[3].wet_rugs == everyone
 }
 
 test "the banquet's sketch suits only Trappist" {
-  banquet = commissions.all[6]
+  banquet = commissions.state_banquet()
   found = outlooks(banquet, banquet.sketch)
-  expect found.map(it => it.wet_rugs) == [places([36]), places([48]), [], [], []]
+  expect found.map(it => it.wet_rugs) == [[12], [16], [], [], []]
   expect found.map(it => it.is_lantern_dark) == [true, true, false, true, true]
-  expect found[2] == Outlook { ending: :sealed, puddles: band(30, 87) }
+  expect found[2] == Outlook { ending: :sealed, puddles: band(10, 29) }
 }
-
-const dribbles = Design { nozzles: List.filled_by(5, k => jet(6 * k, 0, 20)) }
 
 test "five dribbles never settle at Kepler's spin, and do at the others" {
   set_time_limit(2m)
   found = outlooks(house, dribbles)
   expect found.map(it => it.ending == :never_level) == [false, true, false, false, false]
-  expect found[..3].all(
-    it => it.wet_rugs == places([45, 105, 225, 285, 345]) and it.is_lantern_dark
-  )
+  expect found[..3].all(it => it.wet_rugs == [15, 35, 75, 95, 115] and it.is_lantern_dark)
 }
 
 // ## A slow model
@@ -127,7 +116,7 @@ fn real_visit(commission: Commission, design: Design, row: Size) -> (Outlook, In
     is_too_heavy: last.any(sight => 100 * sight.spin > 102 * visit.guests.rate),
     wet_rugs: visit.rugs.filter(rug => last.any(sight => sight.wet_rugs.has(rug))).sorted(),
     is_lantern_dark: last.any(sight => not sight.is_lit),
-    puddles: band(0, 357).filter(tile => last.any(sight => sight.puddles[tile] > 0)),
+    puddles: band(0, 119).filter(tile => last.any(sight => sight.puddles[tile] > 0)),
   }
 
   (outlook, station.tick)
@@ -157,7 +146,7 @@ test "a rehearsal finds what a real visit would, however many ticks it takes at 
 
 test "so does one that seals, one that runs out of time, and one that's dry within six seconds" {
   set_time_limit(2m)
-  hovering = Design { nozzles: List.filled_by(12, k => jet(30 * k, -70, 38)), hub_percent: 100 }
+  hovering = Design { nozzles: row_of_jets(12, 10, -70, 38), hub_percent: 100 }
   (design, row) = each((house.sketch, 4), (dribbles, 1), (hovering, 3))
   expect_as_real(house, design, row, 7)
 }

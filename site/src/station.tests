@@ -1,4 +1,5 @@
 import ./delegation { Delegation }
+import ./fixtures { commission_for, empty_room, fickle_commission, fickle_design, jet, row_of_jets }
 import ./trial { Verdict }
 import ./visit { Lantern }
 
@@ -11,7 +12,7 @@ fn party(guests: Delegation, rug: Tile) -> Visit {
 }
 
 fn station_for(visits: List<Visit>, design: Design) -> Station {
-  Station.new(Commission { title: "", brief: "", visits, nozzles: 8, basins: 6 }, design)
+  Station.new(commission_for(visits), design)
 }
 
 fn Station.run(edit self, seconds: Int) {
@@ -156,16 +157,20 @@ test "a jet lights a lantern that it passes at 51 cm, and not one at 71 cm" {
   expect station.is_lantern_lit() == is_lit and station.has_passed() == is_lit
 }
 
+// At Luna's spin, these jets' drops hang in the air for over twelve seconds.
+fn running_dry() -> Station {
+  station_for([party(:luna, 7)], Design { nozzles: row_of_jets(8, 15, -70, 38) })
+}
+
 test "slow jets can empty the rim tank, and then the display isn't working" {
-  nozzles = List.filled_by(8, k => Nozzle { tile: k * 15, lean: -70, speed: 38 })
-  var station = station_for([party(:luna, 7)], Design { nozzles })
+  var station = running_dry()
   station.run(12)
   expect station.report().verdict() == :tank_empty
 }
 
 test "the pump lowers the hub all the way to its setting, whatever number of jets land in it" {
   set_time_limit(2m)
-  nozzles = List.filled_by(each(1..=12), k => Nozzle { tile: 10 * k, lean: -40, speed: 130 })
+  nozzles = row_of_jets(each(1..=12), 10, -40, 130)
   var station = station_for([party(:trappist, 5)], Design { nozzles })
   station.run(4)
   station.redesign(Design { nozzles, hub_percent: each(49, 40) })
@@ -180,9 +185,9 @@ test "the pump lowers the hub all the way to its setting, whatever number of jet
   expect lowest == station.trial.design.hub_level()
 }
 
-// At Kepler's spin these jets' drops reach the hub in bunches, which once kept it from settling.
+// At Kepler's spin these jets' drops reach the hub in bunches.
 test "the hub stays within 60 drops of its setting, however the jets bunch" {
-  nozzles = List.filled_by(each(11, 12), k => Nozzle { tile: 10 * k, lean: -68, speed: 128 })
+  nozzles = row_of_jets(each(11, 12), 10, -68, 128)
   var station = station_for([party(:kepler, 5)], Design { nozzles, hub_percent: 0 })
   for _ in 0..900 {
     station.step()
@@ -211,11 +216,6 @@ test "any design can be run, and then swapped for any other" (
 // No puzzle allows more jets than this.
 type Jets = List<Nozzle> where 1 <= it.size <= 3
 type Basins = List<Tile> where it.size <= 4
-
-// Nobody stands anywhere, and the first jet always lights the lantern.
-fn empty_room(guests: Delegation, design: Design) -> Visit {
-  Visit { guests, rugs: [], lantern: Lantern { tile: design.nozzles[0].tile, height: 0.6 } }
-}
 
 // A guest could have stood on any tile that the run left dry. So this tries every rug at once.
 // `mop_at` counts the ticks from the seal.
@@ -250,24 +250,24 @@ test "after a seal, no water ever reaches a tile that the run left dry" (
   expect_seal_to_last(edit station)
 }
 
-fn jets(aims: List<(Tile, design.Lean, design.Speed)>) -> List<Nozzle> {
-  aims.map(((tile, lean, speed)) => Nozzle { tile, lean, speed })
-}
-
 test "nor does it from a basin that overflows, or a fountain that repeats every other cycle" {
   set_time_limit(2m)
   (guests, design) = each(
     (
       Delegation.earth,
-      Design { nozzles: jets([(8, 0, 60), (10, 0, 60), (12, 0, 60), (14, 0, 60)]), basins: [14] },
+      Design {
+        nozzles: [jet(8, 0, 60), jet(10, 0, 60), jet(12, 0, 60), jet(14, 0, 60)],
+        basins: [14],
+      },
     ),
     (
       Delegation.luna,
       Design {
-        nozzles: jets([
-          (87, 19, 121), (116, -10, 105), (67, 50, 85), (8, -18, 44), (98, 26, 98), (107, 28, 37),
-          (108, 29, 93), (29, -35, 102), (13, 33, 96), (101, -53, 135), (26, 30, 139),
-        ]),
+        nozzles: [
+          jet(87, 19, 121), jet(116, -10, 105), jet(67, 50, 85), jet(8, -18, 44), jet(98, 26, 98),
+          jet(107, 28, 37), jet(108, 29, 93), jet(29, -35, 102), jet(13, 33, 96),
+          jet(101, -53, 135), jet(26, 30, 139),
+        ],
         basins: [42, 3, 34, 73, 87],
       },
     ),
@@ -278,25 +278,15 @@ test "nor does it from a basin that overflows, or a fountain that repeats every 
 }
 
 test "a jet that ran dry has to be whole again before a run can begin" {
-  nozzles = List.filled_by(8, k => Nozzle { tile: k * 15, lean: -70, speed: 38 })
-  var station = station_for([party(:luna, 7)], Design { nozzles })
+  var station = running_dry()
   while station.water.rim_tank > 0 { station.step() }
   station.step()
   expect station.steady_since == station.tick
 }
 
-// A search found this, in one of some thousands of designs. Its puddle stops a tile short of the
-// rug when it grows from a dry floor, but not when it shrinks from what Trappist's visit left.
+// Mars has given its seal, and returns after Trappist's visit.
 fn back_on_a_wetter_floor() -> Station {
-  design = Design {
-    nozzles: jets([
-      (68, -20, 47), (69, -26, 66), (69, -10, 32), (64, 66, 78), (95, 23, 44), (63, 25, 36),
-    ]),
-    basins: [77],
-  }
-
-  visits = [Visit { ..empty_room(:mars, design), rugs: [87] }, empty_room(:trappist, design)]
-  var station = station_for(visits, design)
+  var station = Station.new(fickle_commission, fickle_design)
   station.run(67)
   station.receive(:trappist)
   station.run(20)

@@ -16,7 +16,7 @@ fn arrivals(edit station: Station, edit tour: Tour, count: Int) -> List<Delegati
 
 test "the tour calls first on those who have given no seal, and then goes round again" {
   set_time_limit(2m)
-  house = commissions.all[0]
+  house = commissions.open_house()
   var station = Station.new(house, house.sketch), tour = Tour {}
   station.receive(:earth)
   expect arrivals(edit station, edit tour, 2) == [:earth, :luna]
@@ -26,7 +26,8 @@ test "the tour calls first on those who have given no seal, and then goes round 
 }
 
 test "with the tour off, the guests stay" {
-  var station = Station.new(commissions.all[0], commissions.all[0].sketch)
+  house = commissions.open_house()
+  var station = Station.new(house, house.sketch)
   var tour = Tour { is_on: false }
   expect arrivals(edit station, edit tour, 2) == [:trappist]
   expect station.trial.sealed.has(:trappist)

@@ -1,10 +1,12 @@
 import ./commissions
 import ./design { Nozzle, Percent, Speed }
+import ./fixtures { fickle_commission, fickle_design, solution_to }
 import ./rehearsal { Rehearsal }
 import ./visit { Visit }
 
 test "every drop lands in the same place, whichever viewpoints are used" {
-  var still = World.new(commissions.all[0], commissions.all[0].sketch)
+  house = commissions.open_house()
+  var still = World.new(house, house.sketch)
   var roving = copy still
   for viewpoint in [Viewpoint.outside, :guest, :outside, :floor] {
     roving.camera.look_from(viewpoint)
@@ -114,10 +116,10 @@ fn lapping(speed: Speed) -> Design {
 
 // Every delegation stands on the rugs of "Wide of the mark", and Earth comes first.
 fn open_to_all() -> Commission {
-  earthlings = commissions.all[1].visits[0]
+  earthlings = commissions.wide_of_the_mark().visits[0]
   others = Delegation.all.filter(guests => guests != :earth)
   Commission {
-    ..commissions.all[1],
+    ..commissions.wide_of_the_mark(),
     visits: [earthlings] + others.map(guests => Visit { ..earthlings, guests }),
   }
 }
@@ -147,7 +149,7 @@ test "a step that changes nothing leaves the warning up, and any other ends it" 
 }
 
 test "after a mop, the warning still waits for its dry second" {
-  var world = World.new(commissions.all[1], lapping(109))
+  var world = World.new(commissions.wide_of_the_mark(), lapping(109))
   while world.station.verdict() != :wet { world.play(1) }
   follow(edit world, [Step.mop, :pause(200), :play(60)])
   expect world.verdict() == :wet and world.looks_wet(15) and not world.station.is_wet(15)
@@ -156,7 +158,7 @@ test "after a mop, the warning still waits for its dry second" {
 }
 
 test "a mop doesn't cut the applause short, or put off the next guests" {
-  banquet = commissions.all[6]
+  banquet = commissions.state_banquet()
   var world = World.new(banquet, banquet.sketch)
   world.invite(:trappist)
   while world.tour.applause < 10 { world.play(1) }
@@ -174,7 +176,8 @@ test "a mop doesn't cut the applause short, or put off the next guests" {
 }
 
 test "the guest whose rug a puddle laps at looks wet throughout, and the umbrellas stay up" {
-  var world = World.new(commissions.all[1], commissions.all[1].sketch)
+  puzzle = commissions.wide_of_the_mark()
+  var world = World.new(puzzle, puzzle.sketch)
   world.redesign(lapping(each(109, 108)))
   world.play(20 * 60)
   for _ in 0..600 {
@@ -186,7 +189,7 @@ test "the guest whose rug a puddle laps at looks wet throughout, and the umbrell
 
 test "the warning's last second stands still in a pause, and is shorter in fast forward" {
   (pace, frames) = each((1, 60), (4, 15))
-  var world = World.new(commissions.all[1], lapping(107))
+  var world = World.new(commissions.wide_of_the_mark(), lapping(107))
   world.play(20 * 60)
   while world.verdict() == :wet { world.play(1) }
   while world.verdict() != :wet { world.play(1) }
@@ -206,19 +209,19 @@ test "the warning's last second stands still in a pause, and is shorter in fast 
 
 test "an empty tank is reported ahead of a warning that is up" {
   set_time_limit(2m)
-  house = commissions.all[0]
+  house = commissions.open_house()
   var world = World.new(house, Design { ..house.sketch, basins: [] })
   var sights: List<Sight> = [sight_of(world.station)]
   play_and_compare(edit world, edit sights, 3600)
   expect is_warning_due(sights) and world.verdict() is :tank_empty | :settling
 }
 
-// These ticks were recorded before the warning was made to last.
+// The recorded ticks pin down when each seal comes, which is the same whatever is shown as wet.
 test "a warning doesn't move a seal, and a spill that sealed guests allow for starts none" {
   set_time_limit(2m)
-  turning_back = commissions.all[3]
+  turning_back = commissions.turning_back()
   var world = World.new(turning_back, turning_back.sketch)
-  world.redesign(Design { nozzles: [Nozzle { tile: 5, lean: -48, speed: 68 }], basins: [116] })
+  world.redesign(solution_to(turning_back))
   var sights: List<Sight> = [sight_of(world.station)]
   for (seals, tick) in [(1, 1314), (2, 2387)] {
     while world.station.trial.sealed.size < seals { play_and_compare(edit world, edit sights, 1) }
@@ -243,7 +246,7 @@ fn finding_for(commission: Commission, design: Design) -> Finding {
 }
 
 test "an outlook lasts until the design or the commission changes, and can't come late" {
-  homes = commissions.all[2]
+  homes = commissions.two_homes()
   finding = finding_for(homes, homes.sketch)
   var world = World.new(homes, homes.sketch)
   world.record(finding)
@@ -255,7 +258,7 @@ test "an outlook lasts until the design or the commission changes, and can't com
   if each(true, false) {
     world.redesign(Design { ..homes.sketch, hub_percent: 51 })
   } else {
-    world.start_over(commissions.all[1], homes.sketch)
+    world.start_over(commissions.wide_of_the_mark(), homes.sketch)
   }
 
   expect world.outlook(:earth) is none
@@ -263,21 +266,11 @@ test "an outlook lasts until the design or the commission changes, and can't com
   expect world.outlook(:earth) is none and not world.has_rehearsed(:earth)
 }
 
-// This is the design from station.tests whose puddle is a tile wider after Trappist's visit.
 test "an outlook gives way to the seal, and returns when the seal is taken back" {
   set_time_limit(2m)
-  aims: List<(Tile, design.Lean, Speed)> = [
-    (68, -20, 47), (69, -26, 66), (69, -10, 32), (64, 66, 78), (95, 23, 44), (63, 25, 36),
-  ]
-  nozzles = aims.map(((tile, lean, speed)) => Nozzle { tile, lean, speed })
-  martians = Visit { guests: :mars, rugs: [87], lantern: visit.Lantern { tile: 68, height: 0.6 } }
-  visits = [martians, Visit { ..martians, guests: :trappist, rugs: [] }]
-  (commission, fickle) =
-    (Commission { ..commissions.all[0], visits }, Design { nozzles, basins: [77] })
-
-  var world = World.new(commission, fickle)
+  var world = World.new(fickle_commission, fickle_design)
   world.tour.is_on = false
-  world.record(finding_for(commission, fickle))
+  world.record(finding_for(fickle_commission, fickle_design))
   expect world.outlook(:mars)?.ending == :sealed and world.station.trial.sealed.is_empty()
   world.play(67 * 60 - world.station.tick)
   expect world.outlook(:mars) is none and world.has_rehearsed(:mars)

@@ -3,7 +3,8 @@ import ../commissions
 
 // How far the middle of an old drop's trail is from the line between its ends, in meters.
 fn bend_from(viewpoint: Viewpoint) -> F32 {
-  var world = World.new(commissions.all[0], commissions.all[0].sketch)
+  house = commissions.open_house()
+  var world = World.new(house, house.sketch)
   world.camera.look_from(viewpoint)
   for _ in 0..300 { world.move_camera(1) }
 

@@ -7,7 +7,7 @@ fn distance(mark: Mark, point: Point) -> F32 { (mark.from - point.to_f32()).leng
 // The pump moves this jet's landing by half a meter or more, and its flutter by far less. "Tired
 // thrusters" is here because its spins are below the guests' own.
 test "each delegation's dots and ring are where the water really goes, whatever the pump does" {
-  commission = commissions.all[each(2, 4)]
+  commission = each(commissions.two_homes(), commissions.tired_thrusters())
   hub_percent = Percent(each(0, 50, 100))
   design = Design { nozzles: [Nozzle { tile: 88, lean: 10, speed: 120 }], hub_percent }
   guides = marks(commission, design, Piece { kind: :nozzle, index: 0 })

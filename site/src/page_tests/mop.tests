@@ -1,6 +1,6 @@
 // The Mop button and the M key.
 import test_tabs { becomes_true, css, wait }
-import ../design { Design, Nozzle }
+import ../fixtures { creeping_puddle }
 import ./helpers {
   final_outlooks, honors, ledger, one_seal, open_page, open_paused, open_saved, outlooks, put_at,
   readings, remove_basins, verdict, wet_warning,
@@ -78,12 +78,9 @@ test "a seal stays when the puddle between its rugs is mopped" {
   expect ledger(tab)[4] > 0
 }
 
-// Left alone, this jet's puddle reaches a guest in about ten seconds.
 test "a player who keeps mopping gets no seal and no tick, at any pace" {
   set_time_limit(2m)
-  tab = open_saved("Wide of the mark", Design {
-    nozzles: [Nozzle { tile: 104, lean: 1, speed: 140 }],
-  })
+  tab = open_saved("Wide of the mark", creeping_puddle)
 
   if each(true, false) { tab.click("Fast forward") }
   for _ in 0..40 {

@@ -1,6 +1,6 @@
 // What each delegation's row says of its rehearsal. picture.tests has the bands and crosses.
 import test_tabs { BrowserTab, becomes_true, css, wait }
-import ../design { Design, Nozzle }
+import ../fixtures { dribbles }
 import ./helpers {
   add_basins, final_outlooks, honors, ledger, open_page, open_paused, open_saved, outlooks, put_at,
   rehearsing, remove_basins, select, set_nozzle, should_seal, solve_banquet,
@@ -135,10 +135,8 @@ test "the banquet's answer should seal, then does, until another tab takes a bas
 
 // ## While a rehearsal is under way
 
-// Five jets that barely leave their nozzles. Kepler's rehearsal takes all of its three minutes.
 fn open_dribbles() -> BrowserTab {
-  nozzles = List.filled_by(5, k => Nozzle { tile: 2 * k, speed: 20 })
-  tab = open_saved("Open house", Design { nozzles })
+  tab = open_saved("Open house", dribbles)
   tab.click("Pause")
   tab
 }

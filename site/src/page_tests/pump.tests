@@ -1,6 +1,7 @@
 // Pumping water to the hub.
 import test_tabs { BrowserTab, becomes_true, css, wait }
-import ../design { Design, Nozzle }
+import ../design { Design }
+import ../fixtures { row_of_jets }
 import ./helpers { ledger, one_seal, open_page, open_saved, verdict, wet_warning }
 
 with test_tabs
@@ -27,8 +28,7 @@ test "a full hub makes up for tired thrusters, and then the sketch wets a guest"
 
 // The house's twelve nozzles, which all throw at the hub, with Trappist staying.
 fn open_twelve_jets(lean: design.Lean) -> BrowserTab {
-  nozzles = List.filled_by(12, k => Nozzle { tile: 10 * k, lean, speed: 130 })
-  tab = open_saved("Open house", Design { nozzles })
+  tab = open_saved("Open house", Design { nozzles: row_of_jets(12, 10, lean, 130) })
   tab.click("Receive them in turn")
   tab
 }

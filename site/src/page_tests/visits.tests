@@ -1,6 +1,7 @@
 // Receiving the delegations: what the panels say of a visit, and when a seal comes.
 import test_tabs { becomes_true, css, open_blank_tab, wait }
-import ../design { Design, Nozzle }
+import ../commissions
+import ../fixtures { creeping_puddle, solution_to }
 import ./helpers { honors, ledger, open_page, open_saved, remove_basins, solve_banquet, verdict }
 
 with test_tabs
@@ -92,9 +93,7 @@ test "the page starts paused for someone who has asked for less motion" {
 // ## Spills
 
 test "the guests wait for a spreading puddle, and give no seal when it reaches one of them" {
-  tab = open_saved("Wide of the mark", Design {
-    nozzles: [Nozzle { tile: 104, lean: 1, speed: 140 }],
-  })
+  tab = open_saved("Wide of the mark", creeping_puddle)
 
   wait(3s)
   expect verdict(tab) == "Dry so far, but the water has yet to find its level."
@@ -108,8 +107,7 @@ test "the guests wait for a spreading puddle, and give no seal when it reaches o
 // On the way to Kepler's spin, this jet leaves a spill that reaches one of their rugs.
 test "the spill from a change of spin is only called wet until the design has passed" {
   set_time_limit(2m)
-  nozzles = [Nozzle { tile: 5, lean: -48, speed: 68 }]
-  tab = open_saved("Turning back", Design { nozzles, basins: [116] })
+  tab = open_saved("Turning back", solution_to(commissions.turning_back()))
   tab.click("Fast forward")
   expect becomes_true(10s, () => verdict(tab) == "A guest is getting wet!")
   expect becomes_true(10s, () => tab.is_visible("This design has passed."))

@@ -1,5 +1,6 @@
 import ../delegation { Delegation }
 import ../design { Design, Nozzle }
+import ../fixtures { row_of_jets }
 
 // Twelve jets are more than the floor can drain, so they empty the tank unless they hit the hub.
 test "an empty rim tank is blamed on the place that has the most water" (
@@ -7,8 +8,8 @@ test "an empty rim tank is blamed on the place that has the most water" (
   guests: Delegation,
 ) {
   set_time_limit(2m)
-  nozzles = List.filled_by(12, k => Nozzle { ..aim, tile: k * 10 })
-  var station = Station.new(commissions.all[0], Design { nozzles, hub_percent: 100 })
+  nozzles = row_of_jets(12, 10, aim.lean, aim.speed)
+  var station = Station.new(commissions.open_house(), Design { nozzles, hub_percent: 100 })
   station.receive(guests)
   while station.water.rim_tank > 0 and station.tick < 900 { station.step() }
   if station.water.rim_tank > 0 { return }
