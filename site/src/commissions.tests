@@ -98,7 +98,7 @@ fn fingerprint(commission: Commission, design: Design) -> Int {
     for figure in [
       Int(station.visit.guests),
       Int(station.verdict()),
-      Int(station.report().trend),
+      Int(station.report().phase),
       station.trial.progress,
       station.trial.sealed.size,
       station.water.rim_tank,

@@ -1,4 +1,4 @@
-// A drop in flight. Nothing pulls on it, so it crosses the wheel in a straight line at a steady
+// A drop in flight. Nothing pulls on it, so it crosses the wheel in a straight line at a constant
 // speed. Every curve that is seen from the floor comes from the floor turning under it.
 import ./wheel { Point }
 

@@ -84,7 +84,7 @@ pub fn drain_basins(edit water: Water, design: Design) {
   }
 }
 
-// Puddles level out, run into any basin that they reach, and slowly seep away.
+// Puddles even out, run into any basin that they reach, and slowly seep away.
 pub fn drain_floor(edit water: Water, design: Design, beat: Beat) {
   claim identical(water.flight, old water.flight) and water.hub_tank == old water.hub_tank
 

@@ -115,5 +115,5 @@ pub fn Rehearsal.after(take self, ticks: Size) -> Rehearsal {
 fn Rehearsal.step(edit self) {
   @station.step()
   @sightings.take_in(@station)
-  if @level_at is none and @station.report().trend == :steady { @level_at = @station.tick }
+  if @level_at is none and @station.report().phase == :level { @level_at = @station.tick }
 }

@@ -75,7 +75,7 @@ test "the banquet's sketch suits only Trappist" {
   expect found[2] == Outlook { ending: :sealed, puddles: band(10, 29) }
 }
 
-test "five dribbles never settle at Kepler's spin, and do at the others" {
+test "five dribbles never find their level at Kepler's spin, and do at the others" {
   set_time_limit(2m)
   found = outlooks(house, dribbles)
   expect found.map(it => it.ending == :never_level) == [false, true, false, false, false]
@@ -101,7 +101,7 @@ fn real_visit(commission: Commission, design: Design, row: Size) -> (Outlook, In
       puddles: station.water.puddles,
     })
 
-    if station.report().trend == :steady {
+    if station.report().phase == :level {
       (ending, deadline) = (:level, min(deadline, station.tick + 6 * 60))
     }
 

@@ -1,4 +1,5 @@
 // The embassy itself, one tick at a time. It knows nothing of how it is being looked at.
+// tide.stet says what settled, level and grace mean.
 import math { tau }
 import shading { random }
 import ./commission { Commission }
@@ -26,8 +27,8 @@ pub const linger_ticks = 40
 // `at` is as seen from the floor.
 pub data Splash { at: Point, landing: Landing, tick: Int }
 
-// `steady_since` is the tick at which the spin, the design or the guests last changed, or a jet
-// last ran dry. `splashes` has those of the last `linger_ticks`.
+// `unsettled_at` is the last tick at which something unsettled the jets. `splashes` has those of
+// the last `linger_ticks`.
 pub type Station {
   pub readonly commission: Commission,
   pub readonly trial: Trial,
@@ -37,7 +38,7 @@ pub type Station {
   pub readonly tick: Int = 0,
   pub readonly angle: F64 = 0.0,
   pub readonly splashes: List<Splash> = [],
-  steady_since: Int = 0,
+  unsettled_at: Int = 0,
   lit_until: Int = 0,
   tide: Tide = Tide.new(),
 }
@@ -57,13 +58,13 @@ pub type Station {
   claim every pub method {
     @tick != old @tick
       or identical(@water, old @water)
-      or (@tide.marks.is_empty() and @tide.trend != :steady)
+      or (@tide.marks.is_empty() and @tide.phase != :level)
   }
   // All the water that has been thrown since the last change is this design's, at these guests'
-  // spin. So whatever changes either one has to move `steady_since`.
+  // spin. So whatever changes either one has to move `unsettled_at`.
   claim every drop in @water.flight {
     drop.launched_at <= @tick
-      and (drop.launched_at <= @steady_since
+      and (drop.launched_at <= @unsettled_at
         or is_thrown_by(drop, @trial.design, @commission.momentum_for(@visit)))
   }
 
@@ -116,13 +117,13 @@ pub fn Station.new(commission: Commission, design: Design, first: Size = 0) -> S
 pub fn Station.redesign(edit self, design: Design) {
   claim @trial.design == design
   claim if design != old @trial.design {
-    @trial.sealed.is_empty() and @trial.progress == 0 and @steady_since == @tick
+    @trial.sealed.is_empty() and @trial.progress == 0 and @unsettled_at == @tick
   } else {
     identical(self, old self)
   }
 
   if design == @trial.design { return }
-  (@trial, @steady_since) = (Trial.new(design), @tick)
+  (@trial, @unsettled_at) = (Trial.new(design), @tick)
 }
 
 // Guests who aren't in the commission are turned away.
@@ -133,7 +134,7 @@ pub fn Station.receive(edit self, guests: Delegation) {
   claim if @visit.guests == old @visit.guests {
     identical(self, old self)
   } else {
-    @steady_since == @tick
+    @unsettled_at == @tick
       and @trial.progress == 0
       and identical(@trial, trial.after_observing(old @trial, @report()))
   }
@@ -145,13 +146,13 @@ pub fn Station.receive(edit self, guests: Delegation) {
 
   if guests == @visit.guests { return }
   visit = @commission.visits.first_where(planned => planned.guests == guests) else return
-  (@visit, @steady_since, @lit_until) = (visit, @tick, 0)
+  (@visit, @unsettled_at, @lit_until) = (visit, @tick, 0)
 
   // This ends the last guests' run at once, even if the world is paused.
   @trial.observe(@report())
 }
 
-// The jets and the spin are as they were, so this starts no new allowance for a spill.
+// The jets and the spin are as they were, so this starts no new grace.
 pub fn Station.mop(edit self) {
   claim every depth in @water.puddles { depth == 0 }
   claim @water.rim_tank == old @water.rim_tank + (old @water.puddles).sum()
@@ -160,8 +161,8 @@ pub fn Station.mop(edit self) {
 
   // The design, the seals and the run are all in the trial, which stays as it was.
   claim identical(self, Station { ..old self, water: @water, tide: @tide })
-  claim (@tide.trend == :unknown) == (old @tide.trend == :unknown)
-  claim @tide.watched == old @tide.watched
+  claim (@tide.phase == :grace) == (old @tide.phase == :grace)
+  claim @tide.grace_spent == old @tide.grace_spent
   claim if @has_wet_seal() { old @has_wet_seal() }
   claim if (old @water.puddles).sum() == 0 { identical(self, old self) }
 
@@ -189,10 +190,9 @@ pub fn Station.is_wet(self, rug: Tile) -> Bool {
     or @splashes.any(splash => splash.landing == :guest(rug))
 }
 
-// True once the water has all come down that was thrown before the last change, or in the first
-// flutter after it.
+// A jet's first water is a whole flutter of drops, since those go everywhere that it will.
 fn Station.is_settled(self) -> Bool {
-  first_flutter_end = @steady_since + flutter_ticks
+  first_flutter_end = @unsettled_at + flutter_ticks
   @tick > first_flutter_end and @water.flight.all(drop => drop.launched_at > first_flutter_end)
 }
 
@@ -202,39 +202,38 @@ pub fn Station.report(self) -> Report {
   claim result.are_guests_dry == every rug in @visit.rugs { not @is_wet(rug) }
   claim result.has_water == (@water.rim_tank > 0)
   claim result.is_settled
-    == (@tick > @steady_since + 90
-      and every drop in @water.flight { drop.launched_at > @steady_since + 90 })
-  claim result.trend == (if result.is_settled { @tide.trend } else { :unknown })
+    == (@tick > @unsettled_at + 90
+      and every drop in @water.flight { drop.launched_at > @unsettled_at + 90 })
+  claim result.phase == (if result.is_settled { @tide.phase } else { :grace })
 
   is_settled = @is_settled()
   Report {
     guests: @visit.guests,
     spin: @rate(),
     is_settled,
-    trend: if is_settled { @tide.trend } else { :unknown },
+    phase: if is_settled { @tide.phase } else { :grace },
     are_guests_dry: not @visit.rugs.any(rug => @is_wet(rug)),
     is_lantern_lit: @is_lantern_lit(),
     has_water: @water.rim_tank > 0,
   }
 }
 
-// Changing the spin sweeps the jets across the floor. Guests who have given their seal allow that
-// spill a run's length to drain.
+// Guests who have given their seal aren't called wet during the grace.
 pub fn Station.verdict(self) -> Verdict {
   claim result == @report().verdict()
-    or (result == :settling and @trial.sealed.has(@visit.guests) and @report().trend == :unknown)
+    or (result == :settling and @trial.sealed.has(@visit.guests) and @report().phase == :grace)
 
   report = @report()
-  is_excused = @trial.sealed.has(@visit.guests) and report.trend == :unknown
+  is_excused = @trial.sealed.has(@visit.guests) and report.phase == :grace
   if report.verdict() == :wet and is_excused { :settling } else { report.verdict() }
 }
 
-// Whether these guests have kept their seal while they're wet, with no spill to allow for.
+// Whether these guests have kept their seal while they're wet, though the grace is over.
 pub spec fn Station.has_wet_seal(self) -> Bool {
   @trial.sealed.has(@visit.guests)
-    and @tide.trend != :unknown
-    and @tick > @steady_since + 90
-    and (every drop in @water.flight { drop.launched_at > @steady_since + 90 })
+    and @tide.phase != :grace
+    and @tick > @unsettled_at + 90
+    and (every drop in @water.flight { drop.launched_at > @unsettled_at + 90 })
     and any rug in @visit.rugs { @is_wet(rug) }
 }
 
@@ -288,9 +287,9 @@ pub fn Station.step(edit self) {
   claim @verdict() != :wet or not @trial.sealed.has(@visit.guests)
   claim not @has_wet_seal()
 
-  // The water only counts as steady once it's back at a mark. Each mark shows where it really
+  // The water only counts as level once it's back at a mark. Each mark shows where it really
   // stood, and none outlasts a change.
-  claim if @tide.trend == :steady and old @tide.trend != :steady {
+  claim if @tide.phase == :level and old @tide.phase != :level {
     any mark in old @tide.marks { tide.is_back_at(mark, @tick, @water) }
   }
 
@@ -298,7 +297,7 @@ pub fn Station.step(edit self) {
     (old @tide.marks).has(mark) or (mark.tick == @tick and tide.stands_at(mark, @water))
   }
 
-  claim @is_settled() or (@tide.marks.is_empty() and @tide.trend == :unknown)
+  claim @is_settled() or (@tide.marks.is_empty() and @tide.phase == :grace)
 
   hub_before = @water.hub_tank
   @turn()
@@ -322,7 +321,7 @@ fn Station.adjust_spin(edit self, hub_before: HubLevel) {
   plumbing.pump(edit @water, hub_level)
   plumbing.relieve_hub(edit @water, @trial.design, hub_before)
   if @momentum != momentum or (@water.hub_tank - hub_level).abs() > hub_slack {
-    @steady_since = @tick
+    @unsettled_at = @tick
   }
 }
 
@@ -352,7 +351,7 @@ fn Station.bring_drops_down(edit self) {
 }
 
 fn Station.run_nozzles(edit self) {
-  proved require @steady_since == @tick
+  proved require @unsettled_at == @tick
     or (@momentum == @commission.momentum_for(@visit)
       and (@water.hub_tank - @trial.design.hub_level()).abs() <= hub_slack)
   claim @water.hub_tank == old @water.hub_tank and @water.rim_tank <= old @water.rim_tank
@@ -362,7 +361,7 @@ fn Station.run_nozzles(edit self) {
     drop = Drop.thrown(fluttered(nozzle, tide.beat_of(@tick)), pose)
     if not @water.launch(Drop { ..drop, nozzle: index }) {
       // The gap in this jet has to come down before the water can be judged.
-      @steady_since = @tick
+      @unsettled_at = @tick
       return
     }
   }

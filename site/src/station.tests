@@ -281,7 +281,7 @@ test "a jet that ran dry has to be whole again before a run can begin" {
   var station = running_dry()
   while station.water.rim_tank > 0 { station.step() }
   station.step()
-  expect station.steady_since == station.tick
+  expect station.unsettled_at == station.tick
 }
 
 // Mars has given its seal, and returns after Trappist's visit.
@@ -300,7 +300,7 @@ test "guests who come back to a wetter floor take their seal back" {
   var station = back_on_a_wetter_floor()
   station.run(90)
   expect station.verdict() == :wet
-  expect station.report().trend == :steady and not station.trial.sealed.has(:mars)
+  expect station.report().phase == :level and not station.trial.sealed.has(:mars)
 }
 
 // ## The mop
@@ -332,9 +332,9 @@ test "mopping keeps a guest dry, but earns no seal for a design that would wet t
 test "water that had found its level has to find it again after a mop" {
   var station = spilling_toward(24)
   station.run(30)
-  expect station.verdict() == :wet and station.report().trend == :steady
+  expect station.verdict() == :wet and station.report().phase == :level
   station.mop()
-  expect station.report().trend == :shifting and not station.is_wet(24)
+  expect station.report().phase == :shifting and not station.is_wet(24)
   for _ in 0..1800 {
     station.step()
     expect station.trial.sealed.is_empty()
@@ -365,17 +365,17 @@ test "a guest who has just been splashed is still wet after a mop" {
   expect station.water.puddles.sum() == 0 and station.verdict() == :wet
 }
 
-test "a mop neither ends the time that sealed guests allow for a spill, nor adds to it" {
+test "a mop neither ends the grace, nor adds to it" {
   set_time_limit(2m)
   var station = back_on_a_wetter_floor()
   while not station.is_settled() { station.step() }
   for _ in 0..360 {
     station.mop()
-    expect station.report().trend == :unknown and station.trial.sealed.has(:mars)
+    expect station.report().phase == :grace and station.trial.sealed.has(:mars)
     station.step()
   }
 
-  expect station.report().trend == :shifting
+  expect station.report().phase == :shifting
 }
 
 test "one mop clears an earlier visit's puddle, and the seal that it was blocking comes" {

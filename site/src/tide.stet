@@ -1,19 +1,28 @@
-// Whether the water has stopped rising and falling. A puddle can spread for much longer than a run
-// lasts, so a dry run says nothing of what comes next until it has.
+// What the water does after a change. The rules have three words for it.
 //
-// The jets and the drains do the same things in every cycle. So once each tank, basin and puddle
-// holds just what it held a cycle or two ago, all that can follow is those cycles over again.
+// The jets are *settled* once the spin and the hub are where they should be, and the first water
+// that this design threw at that spin has come down. Until then they sweep across the floor, and no
+// run can begin. A new design, new guests or a jet that runs dry unsettles them.
+//
+// The water is *level* once each tank, basin and puddle holds just what it held a cycle or two ago.
+// The jets and the drains do the same things in every cycle, so all that can follow is those cycles
+// over again. A puddle can spread for much longer than a run lasts, so a seal waits for this.
+//
+// The *grace* is the time that guests who have given their seal allow for the spill from that
+// sweep to drain. It lasts while the jets are unsettled, and then for `grace_ticks` or until the
+// water is level. If they're wet after it, they take their seal back.
 import ./water { BasinLevel, HubLevel, Water }
 
 pub const cycle_ticks = 180
+const grace_ticks = 2 * cycle_ticks
 
 // A tick's place in its cycle. The jets and the drains are told only this, so they have to repeat.
 pub type Beat = Int where 0 <= it < cycle_ticks
 
 pub fn beat_of(tick: Int) -> Beat { tick.floor_mod(cycle_ticks) }
 
-// It's `unknown` until the water has been watched for long enough to tell.
-pub type Trend = unknown | shifting | steady
+// The water is `shifting` if the grace is over and it isn't level.
+pub type Phase = grace | shifting | level
 
 // Where the water stood at one tick.
 pub data Mark {
@@ -34,37 +43,40 @@ fn mark_of(tick: Int, water: Water) -> Mark {
   }
 }
 
-// It keeps two marks, since a few fountains only repeat every other cycle. `watched` counts the
-// ticks for which the trend has been unknown.
+// It keeps two marks, since a few fountains only repeat every other cycle. `grace_spent` counts
+// the ticks of grace since the jets settled.
 pub type Tide {
-  pub readonly trend: Trend = :unknown,
+  pub readonly phase: Phase = :grace,
   pub readonly marks: List<Mark> = [],
-  pub readonly watched: Int = 0,
+  pub readonly grace_spent: Int = 0,
 }
-  // Sealed guests allow for a spill while the trend is unknown, so nothing may prolong that.
-  claim @trend != :unknown or @watched <= 360
+  // Nothing may prolong the grace.
+  claim @phase != :grace or @grace_spent <= 360
 
 pub fn Tide.new() -> Tide { Tide {} }
 
-// Call this at every tick, and start a new Tide whenever the jets or the spin change.
+// Call this at every tick while the jets are settled, and start a new Tide whenever they aren't.
 pub fn Tide.watch(edit self, tick: Int, water: Water) {
-  claim if @trend == :steady {
-    old @trend == :steady or any mark in old @marks { is_back_at(mark, tick, water) }
+  claim if @phase == :level {
+    old @phase == :level or any mark in old @marks { is_back_at(mark, tick, water) }
   }
 
-  claim if old @trend == :steady { @trend == :steady }
-  claim if @trend == :unknown { old @trend == :unknown and @watched == old @watched + 1 }
+  claim if old @phase == :level { @phase == :level }
+  claim if @phase == :grace {
+    old @phase == :grace and @grace_spent == old @grace_spent + 1
+  }
+
   claim every mark in @marks {
     (old @marks).has(mark) or (mark.tick == tick and stands_at(mark, water))
   }
 
-  if @trend == :steady { return }
-  if @trend == :unknown { @watched += 1 }
-  if @watched > 2 * cycle_ticks { @trend = :shifting }
+  if @phase == :level { return }
+  if @phase == :grace { @grace_spent += 1 }
+  if @grace_spent > grace_ticks { @phase = :shifting }
   if @marks.last() is some(last) and tick - last.tick < cycle_ticks { return }
 
   if @marks.any(mark => mark.is_repeated(tick, water)) {
-    @trend = :steady
+    @phase = :level
   } else if @marks.size == 2 {
     _ = @marks.remove(0)
   }
@@ -75,11 +87,11 @@ pub fn Tide.watch(edit self, tick: Int, water: Water) {
 // Call this when water is moved by hand. Where it stood before says nothing of what the jets and
 // the drains will do with it now, so it has to find its level again.
 pub fn Tide.disturb(edit self) {
-  claim @marks.is_empty() and @trend != :steady
-  claim (@trend == :unknown) == (old @trend == :unknown) and @watched == old @watched
+  claim @marks.is_empty() and @phase != :level
+  claim (@phase == :grace) == (old @phase == :grace) and @grace_spent == old @grace_spent
 
   @marks.clear()
-  if @trend == :steady { @trend = :shifting }
+  if @phase == :level { @phase = :shifting }
 }
 
 fn Mark.is_repeated(self, tick: Int, water: Water) -> Bool {

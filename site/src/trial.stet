@@ -3,19 +3,18 @@
 // changed, so an edit means starting a new trial with no seals.
 import ./delegation { Delegation }
 import ./design { Design }
-import ./tide { Trend }
+import ./tide { Phase }
 
-// A run takes six seconds on the page. Its last tick has to wait until the water is steady.
+// A run takes six seconds on the page. Its last tick has to wait until the water is level.
 pub const run_ticks = 360
 pub type Progress = Int where 0 <= it <= run_ticks
 
-// What the station saw in one tick. It `is_settled` once the spin has stopped changing, and the
-// first water that this design threw at that spin has come down.
+// What the station saw in one tick. tide.stet says what settled, level and grace mean.
 pub data Report {
   guests: Delegation,
   spin: Size,
   is_settled: Bool = false,
-  trend: Trend = :unknown,
+  phase: Phase = :grace,
   are_guests_dry: Bool = true,
   is_lantern_lit: Bool = false,
   has_water: Bool = true,
@@ -58,8 +57,8 @@ pub fn Trial.new(design: Design) -> Trial {
 
 pub fn Trial.observe(edit self, report: Report) {
   spec so_far = if old @guests == report.guests { old @progress } else { 0 }
-  spec most = if report.trend == :steady or so_far == run_ticks { run_ticks } else { run_ticks - 1 }
-  spec is_let_down = not report.are_guests_dry and report.trend != :unknown
+  spec most = if report.phase == :level or so_far == run_ticks { run_ticks } else { run_ticks - 1 }
+  spec is_let_down = not report.are_guests_dry and report.phase != :grace
 
   claim @design == old @design and @guests == report.guests
   claim @progress == (if report.verdict() == :going_well { min(so_far + 1, most) } else { 0 })
@@ -72,21 +71,19 @@ pub fn Trial.observe(edit self, report: Report) {
       }
   }
 
-  // Only steady water ever earns a seal.
-  claim report.trend == :steady or every delegation in @sealed { (old @sealed).has(delegation) }
+  // Only level water ever earns a seal.
+  claim report.phase == :level or every delegation in @sealed { (old @sealed).has(delegation) }
 
   if @guests != report.guests { (@guests, @progress) = (report.guests, 0) }
 
   // A run that has ended stays ended after a mop, or the guests would applaud it twice.
-  limit = if report.trend == :steady or @progress == run_ticks { run_ticks } else { run_ticks - 1 }
+  limit = if report.phase == :level or @progress == run_ticks { run_ticks } else { run_ticks - 1 }
   @progress = if report.verdict() == :going_well { min(@progress + 1, limit) } else { 0 }
   if @progress == run_ticks { _ = @sealed.add(report.guests) }
 
-  // A puddle can settle in more than one place, depending on what the last visit left. So
-  // guests who come back may be wet after all, and then they take their seal back.
-  if not report.are_guests_dry and report.trend != :unknown {
-    _ = @sealed.swap_remove(report.guests)
-  }
+  // A puddle can find more than one level, depending on what the last visit left. So guests who
+  // come back may be wet after all, and then they take their seal back.
+  if not report.are_guests_dry and report.phase != :grace { _ = @sealed.swap_remove(report.guests) }
 }
 
 // ## What a seal stands for
@@ -116,14 +113,14 @@ spec fn trial_after(design: Design, reports: [Report]) -> Trial {
 }
 
 // Whatever is reported, and in whatever order, a seal means that there was a whole dry run, and
-// that the water was steady by the end of it.
+// that the water was level by the end of it.
 pub proof fn seals_come_only_from_dry_runs(design: Design, reports: [Report], guests: Delegation) {
   spec trial = trial_after(design, reports)
 
   claim if trial.guests == guests { is_dry_run(reports, reports.size, trial.progress, guests) }
   claim if trial.sealed.has(guests) {
     any end in 1..=reports.size {
-      is_dry_run(reports, end, 360, guests) and reports[end - 1].trend == :steady
+      is_dry_run(reports, end, 360, guests) and reports[end - 1].phase == :level
     }
   }
 

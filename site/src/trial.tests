@@ -1,5 +1,5 @@
 fn good(guests: Delegation) -> Report {
-  Report { guests, spin: guests.rate, is_settled: true, trend: :steady, is_lantern_lit: true }
+  Report { guests, spin: guests.rate, is_settled: true, phase: :level, is_lantern_lit: true }
 }
 
 fn Trial.observe_for(edit self, ticks: Int, report: Report) {
@@ -14,16 +14,16 @@ test "a seal takes 360 good ticks" {
   expect trial.sealed == Set.of([Delegation.mars])
 }
 
-test "a run can't end until the water is steady, and then needn't start again" {
+test "a run can't end until the water is level, and then needn't start again" {
   var trial = Trial.new(Design {})
-  trial.observe_for(1000, Report { ..good(:mars), trend: each(Trend.unknown, :shifting) })
+  trial.observe_for(1000, Report { ..good(:mars), phase: each(Phase.grace, :shifting) })
   expect trial.sealed.is_empty() and trial.progress == 359
   trial.observe(good(:mars))
   expect trial.sealed == Set.of([Delegation.mars])
 }
 
 test "a run that has ended stays ended while the water shifts, unless a tick goes badly" {
-  shifting = Report { ..good(:mars), trend: :shifting }
+  shifting = Report { ..good(:mars), phase: :shifting }
   var trial = Trial.new(Design {})
   trial.observe_for(360, good(:mars))
   trial.observe(shifting)
@@ -51,12 +51,12 @@ test "one bad tick starts the run again" {
   expect trial.sealed.is_empty()
 }
 
-test "wet guests take their own seal back, but not for the spill from a change of spin" {
-  (trend, is_kept) = each((Trend.unknown, true), (Trend.shifting, false), (Trend.steady, false))
+test "wet guests take their own seal back, but not during the grace" {
+  (phase, is_kept) = each((Phase.grace, true), (Phase.shifting, false), (Phase.level, false))
   var trial = Trial.new(Design {})
   trial.observe_for(360, good(:mars))
   trial.observe_for(360, good(:earth))
-  trial.observe(Report { ..good(:mars), are_guests_dry: false, trend })
+  trial.observe(Report { ..good(:mars), are_guests_dry: false, phase })
   expect trial.sealed.has(:mars) == is_kept and trial.sealed.has(:earth)
 }
 

@@ -40,7 +40,7 @@ fn next(hold: Hold, is_wet: Bool) -> Hold {
   if is_wet { hold_ticks } else { max(hold - 1, 0) }
 }
 
-// An empty tank, a wrong spin and unsettled water still come first.
+// An empty tank, a wrong spin and unsettled jets still come first.
 pub fn Warning.verdict(self, station: Station) -> Verdict {
   claim if station.verdict() is :tank_empty | :settling | :too_light | :too_heavy | :wet {
     result == station.verdict()

@@ -217,7 +217,7 @@ test "an empty tank is reported ahead of a warning that is up" {
 }
 
 // The recorded ticks pin down when each seal comes, which is the same whatever is shown as wet.
-test "a warning doesn't move a seal, and a spill that sealed guests allow for starts none" {
+test "a warning doesn't move a seal, and a spill during the grace starts none" {
   set_time_limit(2m)
   turning_back = commissions.turning_back()
   var world = World.new(turning_back, turning_back.sketch)

@@ -1,4 +1,4 @@
-// The guests on their rugs. They shelter until the water has settled, fret when they're wet, and
+// The guests on their rugs. They shelter until the jets have settled, fret when they're wet, and
 // jump for joy after a dry run, as high as their gravity lets them.
 import shading {
   Quad, Rgba, Vec2, direction, fract, random, rgb, saturate, smoothstep, transparent, vec2,

@@ -141,7 +141,7 @@ fn open_dribbles() -> BrowserTab {
   tab
 }
 
-test "a rehearsal that never settles holds up none of the others" {
+test "a rehearsal whose water is never level holds up none of the others" {
   set_time_limit(3m)
   tab = open_dribbles()
   expect becomes_true(5s, () => outlooks(tab).count(it => it == rehearsing) == 1)

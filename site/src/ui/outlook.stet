@@ -14,6 +14,7 @@ const ticks_a_turn = 600
 // If a worker can't be loaded, the page takes this many ticks at a time itself.
 const ticks_between_frames = 4
 
+// To the player, water that never finds its level "never settles".
 fn remarks(outlook: Outlook) -> List<Text> {
   if outlook.ending == :sealed { return ["Should seal"] }
   if outlook.ending == :tank_dry { return ["Tank runs dry"] }

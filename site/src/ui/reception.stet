@@ -4,13 +4,13 @@ import ../commissions
 import ../editor
 import ../game
 import ../station { Station }
-import ../tide { Trend }
+import ../tide { Phase }
 import ../trial { Verdict }
 import ../visit { Visit }
 import ./help { Help }
 import ./outlook { OutlookLine }
 
-table advice(verdict: Verdict, trend: Trend, is_flood: Bool) -> Str {
+table advice(verdict: Verdict, phase: Phase, is_flood: Bool) -> Str {
   :settling     | _         | _    => "Umbrellas up, until the spin and the water settle."
   :too_light    | _         | _    => "The guests feel too light. Pump more water to the hub."
   :too_heavy    | _         | _    => "The guests feel too heavy. Let some water out of the hub."
@@ -24,7 +24,7 @@ table advice(verdict: Verdict, trend: Trend, is_flood: Bool) -> Str {
 
 fn advice_for(verdict: Verdict, station: Station) -> Str {
   is_flood = station.water.puddles.sum() > station.water.flight.size
-  advice(verdict, station.report().trend, is_flood)
+  advice(verdict, station.report().phase, is_flood)
 }
 
 pub view Reception() {
