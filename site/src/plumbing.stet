@@ -5,8 +5,9 @@ import ./visit { Landing }
 import ./water { HubLevel, Place, Water }
 import ./wheel { Tile }
 
-// This only matches twelve jets that land in the hub, so `relieve_hub` makes up the rest.
-const pumped_per_tick = 12
+// The drops that the pump usually moves in a tick. A jet throws one, so this keeps up with as many
+// jets as a design can have, should they all land in the hub.
+const usual_pace = design.max_nozzles
 
 // Drops that land in the hub come in bunches, which the pump needs a tick or two to clear. That
 // doesn't count as a change of spin.
@@ -22,27 +23,24 @@ const drops_per_outflow = 40
 // Each tile's drain takes a drop once in this many ticks.
 const ticks_per_seep = 20
 
-// Moves the hub tank toward `goal`.
-pub fn pump(edit water: Water, goal: HubLevel) {
+// Moves the hub tank toward `goal`. Keeping up with the jets wouldn't lower a hub that's too full,
+// so the pump speeds up to let out one drop more than have just `landed` there, though no more than
+// brings it within its slack.
+pub fn pump(edit water: Water, goal: HubLevel, jets: Size, landed: Size) {
   claim min(old water.hub_tank, goal) <= water.hub_tank <= max(old water.hub_tank, goal)
   claim if old water.rim_tank > 0 and old water.hub_tank != goal {
     water.hub_tank != old water.hub_tank
   }
 
-  if water.hub_tank < goal {
-    water.pour(:rim_tank, :hub_tank, min(goal - water.hub_tank, pumped_per_tick))
+  // A bunch may only wait in the slack if the usual pace outdoes the jets, and so will clear it.
+  slack = if usual_pace > jets { hub_slack } else { 0 }
+  excess = water.hub_tank - goal
+  pace = max(usual_pace, min(landed + 1, excess - slack))
+  if excess < 0 {
+    water.pour(:rim_tank, :hub_tank, min(-excess, pace))
   } else {
-    water.pour(:hub_tank, :rim_tank, min(water.hub_tank - goal, pumped_per_tick))
+    water.pour(:hub_tank, :rim_tank, min(excess, pace))
   }
-}
-
-// Lets out whatever the pump couldn't keep up with, so that a hub that's too full always ends a
-// tick lower than it was `before`. A bunch may wait in the slack, but only if the pump is faster
-// than all the jets, and so will clear it.
-pub fn relieve_hub(edit water: Water, design: Design, before: HubLevel) {
-  slack = if design.nozzles.size < pumped_per_tick { hub_slack } else { 0 }
-  most = max(design.hub_level() + slack, before - 1)
-  if water.hub_tank > most { water.pour(:hub_tank, :rim_tank, water.hub_tank - most) }
 }
 
 // Where water that reaches this tile goes: into a basin if there's one with room, or else onto the

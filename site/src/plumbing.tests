@@ -42,10 +42,27 @@ test "a basin is topped up, and gives its water back when it's taken away" {
 
 test "the pump works both ways, and stops at its goal" {
   var water = Water.new(100)
-  pump(edit water, 115)
+  pump(edit water, 115, 0, 0)
   expect water.hub_tank == 112
-  pump(edit water, 115)
+  pump(edit water, 115, 0, 0)
   expect water.hub_tank == 115
-  pump(edit water, 0)
+  pump(edit water, 0, 0, 0)
   expect water.hub_tank == 103
+}
+
+// The hub's excess over a goal of 1,000, once these drops have landed and the pump has run.
+fn excess_after(excess: Size, jets: Size, landed: Size) -> Int {
+  var water = Water.new(HubLevel(1000 + excess + landed))
+  pump(edit water, 1000, jets, landed)
+  water.hub_tank - 1000
+}
+
+test excess_after {
+  200, 11, 5  => 193
+  200, 11, 20 => 199
+  200, 12, 12 => 199
+  30, 11, 20  => 38
+  30, 12, 20  => 29
+  55, 11, 20  => 60
+  0, 12, 20   => 0
 }

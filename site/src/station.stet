@@ -299,12 +299,17 @@ pub fn Station.step(edit self) {
 
   claim @is_settled() or (@tide.marks.is_empty() and @tide.phase == :grace)
 
-  hub_before = @water.hub_tank
   @turn()
   plumbing.drain_basins(edit @water, @trial.design)
   plumbing.drain_floor(edit @water, @trial.design, tide.beat_of(@tick))
+
+  // The pump has to outdo what lands in the hub, so it's told how much that was.
+  in_hub = @water.hub_tank
   @bring_drops_down()
-  @adjust_spin(hub_before)
+  landed = @water.hub_tank - in_hub
+  plumbing.pump(edit @water, @trial.design.hub_level(), @trial.design.nozzles.size, landed)
+
+  @adjust_spin()
   @run_nozzles()
   if @is_settled() { @tide.watch(@tick, @water) } else { @tide = Tide.new() }
   @trial.observe(@report())
@@ -315,11 +320,10 @@ fn Station.turn(edit self) {
   (@tick, @angle) = (next.tick, next.angle.floor_mod(tau))
 }
 
-fn Station.adjust_spin(edit self, hub_before: HubLevel) {
+// The jets can't settle until both the thrusters and the pump have done their work.
+fn Station.adjust_spin(edit self) {
   (momentum, hub_level) = (@commission.momentum_for(@visit), @trial.design.hub_level())
   @momentum = spin.after_thrust(@momentum, momentum)
-  plumbing.pump(edit @water, hub_level)
-  plumbing.relieve_hub(edit @water, @trial.design, hub_before)
   if @momentum != momentum or (@water.hub_tank - hub_level).abs() > hub_slack {
     @unsettled_at = @tick
   }
