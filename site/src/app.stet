@@ -55,7 +55,7 @@ task play {
     unspent = min(unspent + now - last_frame, 6.25 * tick_ms)
     last_frame = now
     while unspent >= tick_ms {
-      game.tick()
+      game.tick(stage.is_finger_resting)
       unspent -= tick_ms
     }
 

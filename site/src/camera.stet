@@ -24,12 +24,11 @@ const easing = 0.06
 pub data Framing { turn: F64 = 0.0, center: Point = vec2(0.0, 0.0), zoom: F64 = 1.0 }
 
 // `detachment` goes from 0.0 for a camera that turns with the wheel, to 1.0 for one that doesn't
-// turn at all. While it `is_frozen`, the wheel stays just where it is on the screen.
+// turn at all.
 pub type Camera {
   pub readonly viewpoint: Viewpoint = :floor,
   pub readonly framing: Framing = Framing {},
   pub readonly detachment: F64 = 0.0,
-  pub is_frozen: Bool = false,
   goal: Framing = Framing {},
 }
 
@@ -46,7 +45,6 @@ pub fn Camera.look_from(edit self, viewpoint: Viewpoint) {
 
 // `spin` is the wheel's, in radians a second, and `guest` is the bearing of the one to stand by.
 pub fn Camera.step(edit self, spin: F64, guest: F64) {
-  if @is_frozen { return }
   if @viewpoint == :guest { @goal.turn = -guest }
   @detachment += ((if @viewpoint == :outside { 1.0 } else { 0.0 }) - @detachment) * easing
 
@@ -81,7 +79,7 @@ pub fn Camera.point_under(self, pixel: Point, canvas: Point) -> Point {
 }
 
 // Starts turning with the wheel at once, so that whatever is under the pointer stays there.
-pub fn Camera.hold_on(edit self) {
+pub fn Camera.turn_with_wheel(edit self) {
   if @viewpoint == :outside { @viewpoint = :floor }
   (@detachment, @goal) = (0.0, @framing)
 }

@@ -42,7 +42,7 @@ test "taking hold from outside keeps the wheel still under the pointer" {
   camera.look_from(:outside)
   camera.run(200)
   held = camera.point_under(vec2(100.0, 200.0), canvas)
-  camera.hold_on()
+  camera.turn_with_wheel()
   camera.run(100)
   expect camera.viewpoint == :floor
   expect (camera.point_under(vec2(100.0, 200.0), canvas) - held).length() < 1e-9

@@ -75,7 +75,7 @@ task record_pass {
 pub fn record(finding: Finding) { @world.record(finding) }
 
 // The page calls this 60 times a second.
-pub fn tick() { @world.play(@pace.ticks) }
+pub fn tick(camera_waits: Bool) { @world.play(@pace.ticks, camera_waits: camera_waits) }
 
 pub fn toggle_pace(pace: Pace) {
   @pace = if @pace == pace { :usual } else { pace }
@@ -98,16 +98,10 @@ pub fn look_from(viewpoint: Viewpoint) {
   @world.camera.look_from(viewpoint)
 }
 
-pub fn hold_camera() {
+pub fn turn_with_wheel() {
   claim identical(@world.station, old @world.station)
 
-  @world.camera.hold_on()
-}
-
-pub fn freeze_camera(is_frozen: Bool) {
-  claim identical(@world.station, old @world.station)
-
-  @world.camera.is_frozen = is_frozen
+  @world.camera.turn_with_wheel()
 }
 
 pub fn move_camera(motion: gestures.Motion, canvas: Point) {

@@ -64,8 +64,9 @@ pub fn World.step(edit self) {
   @mood.step(@station, @warning)
 }
 
-// A 60th of a second on the page, in which the station takes this many ticks.
-pub fn World.play(edit self, ticks: Size) {
+// A 60th of a second on the page, in which the station takes this many ticks. While the
+// `camera_waits`, the wheel stays just where it is on the screen.
+pub fn World.play(edit self, ticks: Size, camera_waits: Bool = false) {
   // At any pace, even in a pause, the guests who are being drawn in are the ones who are here.
   claim @mood.arriving.guests == @station.visit.guests
 
@@ -81,7 +82,7 @@ pub fn World.play(edit self, ticks: Size) {
 
   // A pause stops the water, but guests can still be invited.
   if ticks == 0 { @mood.step(@station, @warning) }
-  @move_camera(ticks)
+  if not camera_waits { @move_camera(ticks) }
 }
 
 // The camera moves once for each 60th of a second, however many `ticks` the station took in it.
