@@ -1,11 +1,10 @@
 // The controls for the design. Everything that can be dragged on the wheel has a slider here too.
-import browser
 import icons { Icon }
 import ../design { Kind, Lean, Nozzle, Percent, Piece, Speed }
 import ../editor
 import ../game
 import ../wheel { Way }
-import ./fingers { SliderTouch }
+import ./slider { Slider }
 
 pub view Workbench() {
   <section>
@@ -106,64 +105,6 @@ pub view HubPump() {
     at={editor.design.hub_percent}
     on.slide={editor.adjust((edit it) => it.hub_percent = Percent(value))}
   />
-}
-
-view Slider(label: Str, reading: Str, low: Int, high: Int, at: Int, on.slide: Int, ...input) {
-  var touch: SliderTouch? = none
-  var has_slid = false
-
-  fn slide(setting: Int) {
-    @has_slid = true
-    on.slide(setting)
-  }
-
-  // If this slider set nothing, the edit that's under way is another finger's.
-  fn let_go() {
-    if @has_slid { editor.finish() }
-    @has_slid = false
-  }
-
-  fn offer(setting: Int) {
-    if edit @touch is some(finger) and not finger.accept(setting, fingers.are_several) { return }
-    slide(setting)
-  }
-
-  // A touch on a coasting page can't be canceled. To a passive listener, no touch can.
-  fn watch_for_braking(track: HTMLInputElement) {
-    track.on_touchstart(
-      start => if not start.cancelable and edit @touch is some(finger) { finger.brake() },
-      passive: false,
-    )
-  }
-
-  // A finger that scrolls sends no more pointer events, but the browser may still make offers.
-  fn end_touch() {
-    @touch = none
-    let_go()
-  }
-
-  <label class="slider">
-    <span>{label}</span>
-    <span class="reading">{reading}</span>
-    <input
-      type="range"
-      aria-label={label}
-      aria-valuetext={reading}
-      min={low}
-      max={high}
-      value={at}
-      on.input={offer(value)}
-      on.change={let_go()}
-      on.mount={watch_for_braking(element)}
-      on.pointerdown={@touch = if event.touch { SliderTouch(event) } else { none }}
-      on.pointermove={if edit @touch is some(finger) { finger.follow(event) }}
-      on.pointercancel={if edit @touch is some(finger) { finger.cancel() }}
-      on.pointerup={if @touch?.tapped(fingers.are_several) is some(setting) { slide(setting) }}
-      on.touchend={end_touch()}
-      on.touchcancel={end_touch()}
-      ...
-    />
-  </label>
 }
 
 pub view HistoryButtons() {
