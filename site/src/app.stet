@@ -1,9 +1,8 @@
 // The page. It steps the world 60 times a second, and draws it on each frame.
-import browser
 import gpu
 import graphics
 import widgets/tooltips
-import ./draw/bands { Patch }
+import ./draw/bands
 import ./draw/guides
 import ./draw/scene
 import ./editor
@@ -19,18 +18,6 @@ const tick_ms = 1000.0 / 60.0
 
 var has_gpu: Bool? = none
 live marks = guides.marks(editor.commission, editor.design, editor.selected)
-
-// Like the guides, these only show while a piece is selected.
-fn patches() -> List<Patch> {
-  if editor.selected is none { return [] }
-  var all = List<Patch>()
-  for row, visit in editor.commission.visits {
-    outlook = game.world.outlook(visit.guests) else continue
-    all.append(bands.of(outlook, visit.guests, row))
-  }
-
-  all
-}
 
 // A browser may take its GPU away, as after a long sleep, and then have none for a while. The GPU
 // holds no state, so the world carries on.
@@ -61,7 +48,7 @@ task play {
 
     if @has_gpu == true and stage.screen is some(canvas) {
       graphics.resize_to_display(canvas)
-      scene.draw(game.world, @marks, patches(), canvas)
+      scene.draw(game.world, @marks, bands.patches(game.world, editor.selected), canvas)
     }
   }
 }

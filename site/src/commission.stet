@@ -1,5 +1,4 @@
 // A job for the player: who is coming, and what there is to work with.
-import ./delegation { Delegation }
 import ./design { Design, Kind, Piece }
 import ./spin { Momentum }
 import ./visit { Visit }

@@ -67,7 +67,7 @@ test "tired thrusters can't earn a seal without the pump" {
   expect station.trial.sealed.is_empty() and station.report().verdict() == :too_light
 }
 
-// Designs and ticks are saved by title.
+// Designs and check marks are saved by title.
 test "no two commissions have the same title" {
   expect Set.of(all.map(commission => commission.title)).size == all.size
 }

@@ -43,7 +43,7 @@ pub fn Portfolio.design_for(self, commission: Commission) -> Design {
   commission.sketch
 }
 
-// Ticks the station's commission if it has every seal. Nothing else can tick one.
+// Gives the station's commission its check mark if it has every seal. Nothing else can give one.
 pub fn Portfolio.honor(edit self, station: Station) {
   spec has_every_seal = every visit in station.commission.visits {
     station.trial.sealed.has(visit.guests)

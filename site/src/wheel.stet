@@ -42,6 +42,9 @@ pub fn angle_between(from: F64, to: F64) -> F64 { (to - from + pi).floor_mod(tau
 
 pub fn bearing_of_tile(tile: Tile) -> F64 { F64(tile) * tile_angle }
 
+// The player is told a place in degrees.
+pub fn degrees_of_tile(tile: Tile) -> Int { tile * (360 / tile_count) }
+
 pub fn tile_at(bearing: F64) -> Tile { wrap((bearing / tile_angle).round().to_int_clamped()) }
 
 // The tile that is this many steps round from tile 0, in either direction.

@@ -1,5 +1,5 @@
 // The station, and the way that it is being looked at.
-import ./camera { Camera, Viewpoint }
+import ./camera { Camera }
 import ./commission { Commission }
 import ./delegation { Delegation }
 import ./design { Design }

@@ -1,3 +1,4 @@
+import ./camera { Viewpoint }
 import ./commissions
 import ./design { Nozzle, Percent, Speed }
 import ./fixtures { fickle_commission, fickle_design, solution_to }

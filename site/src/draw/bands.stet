@@ -2,8 +2,10 @@
 // wet rugs. Each delegation has a lane in the air, above any real puddle and far from the stripes.
 import shading { Quad, Rgb, Rgba, Vec2, vec2 }
 import ../delegation { Delegation }
+import ../design { Piece }
 import ../rehearsal { Outlook }
 import ../wheel { Tile }
+import ../world { World }
 import ./colors { ink }
 import ./lens { Lens, Sprite, floor_radius, tile_angle }
 import ./shapes
@@ -15,8 +17,20 @@ const half_tile = tile_angle * floor_radius / 2
 // One tile's share of a band, or a cross.
 pub data Patch { bearing: F32, height: F32, color: Rgb, is_cross: Bool = false }
 
+// Like the guides, these only show while a piece is selected.
+pub fn patches(world: World, selected: Piece?) -> List<Patch> {
+  if selected is none { return [] }
+  var all = List<Patch>()
+  for row, visit in world.station.commission.visits {
+    outlook = world.outlook(visit.guests) else continue
+    all.append(lane_for(outlook, visit.guests, row))
+  }
+
+  all
+}
+
 // `row` is the delegation's place in the list. The crosses come last, so that they're on top.
-pub fn of(outlook: Outlook, guests: Delegation, row: Int) -> List<Patch> {
+fn lane_for(outlook: Outlook, guests: Delegation, row: Int) -> List<Patch> {
   outlook.puddles.map(tile => patch_over(tile, guests, row))
     + outlook.wet_rugs.map(rug => Patch { ..patch_over(rug, guests, row), is_cross: true })
 }

@@ -6,7 +6,7 @@ import ../station { Station }
 import ../water
 import ../wheel
 import ./colors { brass, bright_water, deep_water, ink, ivory }
-import ./lens { Lens, Sprite, cover, floor_radius, light, tile_angle }
+import ./lens { Lens, Sprite, cover, floor_radius, tile_angle }
 import ./shapes { box, circle, taper }
 
 // ## Nozzles

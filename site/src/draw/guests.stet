@@ -8,7 +8,7 @@ import ../wheel
 import ../world { World }
 import ./colors { brass, ivory }
 import ./figures { Figure }
-import ./lens { Lens, Sprite, floor_radius, light, tile_angle }
+import ./lens { Lens, Sprite, floor_radius, tile_angle }
 import ./shapes { box, circle, oval }
 
 const rug_half_width = (F32(visit.rug_reach) + 0.5) * tile_angle * floor_radius

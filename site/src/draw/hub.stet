@@ -6,7 +6,7 @@ import ../water
 import ../wheel
 import ./colors { brass, bright_water, deep_water, ink }
 import ./hull
-import ./lens { Lens, Sprite, cover, floor_radius, from_nearest, light }
+import ./lens { Lens, Sprite, cover, from_nearest, light }
 import ./shapes { box }
 
 const hub_radius = F32(wheel.hub_radius)

@@ -1,8 +1,6 @@
 // The wheel itself, from the glass wall behind the fountain out to the plating.
 import math { tau }
-import shading {
-  Quad, Rgb, Rgba, Vec2, exp, fract, noise, rgb, saturate, smoothstep, transparent, vec2,
-}
+import shading { Quad, Rgb, Rgba, Vec2, exp, fract, noise, rgb, saturate, smoothstep, vec2 }
 import ../station { Station }
 import ../water
 import ./colors { brass, bright_water, deep_water, ink, ivory, lamplight }

@@ -5,7 +5,7 @@ import shading { Quad, Rgb, Rgba, Vec2, exp, smoothstep, transparent, vec2, whit
 import ../trial
 import ../visit
 import ../world { World }
-import ./colors { brass }
+import ./colors
 import ./lens { Lens, Sprite, cover, from_nearest, light }
 
 const radius = F32(visit.lantern_radius)

@@ -1,5 +1,5 @@
 // Water that has come down: puddles on the floor, and the spray where drops land.
-import shading { Quad, Rgba, Vec2, direction, exp, random, rgb, smoothstep, vec2 }
+import shading { Quad, Rgba, Vec2, direction, exp, random, rgb }
 import ../station { Station, linger_ticks }
 import ../wheel
 import ./colors { bright_water, deep_water }

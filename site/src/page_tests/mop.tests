@@ -78,7 +78,7 @@ test "a seal stays when the puddle between its rugs is mopped" {
   expect ledger(tab)[4] > 0
 }
 
-test "a player who keeps mopping gets no seal and no tick, at any pace" {
+test "a player who keeps mopping gets no seal and no check mark, at any pace" {
   set_time_limit(2m)
   tab = open_saved("Wide of the mark", creeping_puddle)
 

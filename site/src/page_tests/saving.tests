@@ -55,7 +55,7 @@ fn first_puzzle_with(nozzles: Str) -> Text {
     + `}}}`
 }
 
-test "a reload keeps the design and the commission's tick, but the seal has to be earned again" {
+test "a reload keeps the design and the check mark, but the seal has to be earned again" {
   tab = open_page()
   tab.type("Commission", "2. Wide of the mark")
   select(tab, "Nozzle 1")
@@ -79,7 +79,7 @@ test "a saved design that breaks the rules is set aside" {
   expect readings(tab) == ["330°", "straight up", "13.5 m/s", "50% full"]
 }
 
-test "one saved design that can't be read doesn't take the others or the ticks with it" {
+test "one saved design that can't be read doesn't take the others or the check marks with it" {
   saved = `{"open":"Two homes","honors":["Open house"],"designs":`
     + `{"Two homes":{"basins":[1,20]},"Dry season":{"hub_percent":101}}}`
   tab = open_page()

@@ -4,6 +4,7 @@ import ../delegation { Delegation }
 import ../editor
 import ../game
 import ../rehearsal { Outlook, Rehearsal }
+import ../wheel
 
 // Stopping a rehearsal ends its worker, so none starts between the moves of a drag.
 const lull = 100ms
@@ -20,7 +21,7 @@ fn remarks(outlook: Outlook) -> List<Text> {
   if outlook.ending == :tank_dry { return ["Tank runs dry"] }
 
   var faults = List<Text>()
-  places = outlook.wet_rugs.map(rug => "{rug * 3}°")
+  places = outlook.wet_rugs.map(rug => "{wheel.degrees_of_tile(rug)}°")
   if outlook.is_too_light { faults.push("Too light") }
   if outlook.is_too_heavy { faults.push("Too heavy") }
   if not places.is_empty() { faults.push("Wet at {places.join(", ")}") }

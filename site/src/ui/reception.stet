@@ -59,8 +59,8 @@ view CommissionPicker() {
   <section>
     <select aria-label="Commission" value={game.chosen} on.change={editor.open(value)}>
       for index, commission in commissions.all key index {
-        tick = if game.honors.has(commission.title) { " ✓" } else { "" }
-        <option value={index}>"{index + 1}. {commission.title}{tick}"</option>
+        check_mark = if game.honors.has(commission.title) { " ✓" } else { "" }
+        <option value={index}>"{index + 1}. {commission.title}{check_mark}"</option>
       }
     </select>
     <p class="brief">{game.world.station.commission.brief}</p>

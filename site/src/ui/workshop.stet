@@ -3,7 +3,7 @@ import icons { Icon }
 import ../design { Kind, Lean, Nozzle, Percent, Piece, Speed }
 import ../editor
 import ../game
-import ../wheel { Way }
+import ../wheel { Tile, Way }
 import ./slider { Slider }
 
 pub view Workbench() {
@@ -43,18 +43,24 @@ view Inspector(piece: Piece) {
     <h2>"{piece.kind.title} {piece.index + 1}"</h2>
     <button class="ghost small" on.click={editor.remove_selected()}>"Remove"</button>
   </div>
+  <PlaceSlider piece={piece} tile={tile}/>
+  if piece.kind == :nozzle and editor.design.nozzles.get(piece.index) is some(nozzle) {
+    <AimSliders index={piece.index} nozzle={nozzle}/>
+  }
+}
+
+// Spinward is to the left at the bottom of the wheel, so this runs backward, and moves its piece
+// the way that it goes. It counts tiles, with the bottom in its middle and the top at both ends.
+view PlaceSlider(piece: Piece, tile: Tile) {
   <Slider
     label="Place"
-    reading="{tile * 3}°"
+    reading="{wheel.degrees_of_tile(tile)}°"
     low={-60}
     high={60}
     at={if tile > 60 { 120 - tile } else { -tile }}
     on.slide={editor.adjust((edit it) => it.move(piece, wheel.wrap(-value)))}
     on.keydown={press_arrow(event, piece)}
   />
-  if piece.kind == :nozzle and editor.design.nozzles.get(piece.index) is some(nozzle) {
-    <AimSliders index={piece.index} nozzle={nozzle}/>
-  }
 }
 
 table way_of(key: Str) -> Way? {
@@ -75,8 +81,7 @@ fn describe_lean(lean: Lean) -> Text {
   "{lean.abs()}° {if lean > 0 { "with" } else { "against" }} the spin"
 }
 
-// Spinward is to the left at the bottom of the wheel, so the sliders for place and lean run
-// backward, and move their piece the way that they go.
+// Lean runs backward as Place does, so that a nozzle at the bottom tips the way that it goes.
 view AimSliders(index: Size, nozzle: Nozzle) {
   <Slider
     label="Lean"
