@@ -1,11 +1,26 @@
 // The page as a whole. Each of its subjects has a file in page_tests/.
-import test_tabs { css, open_blank_tab, open_tab }
-import ./page_tests/helpers { ledger, load_page, open_page, put_at, readings }
+import test_tabs { becomes_true, css, open_blank_tab, open_tab, wait }
+import ./page_tests/helpers {
+  drag, final_outlooks, honors, ledger, load_page, open_page, put_at, readings, verdict,
+}
 
 with test_tabs
 
 test "a browser with no GPU is told so" {
   expect open_tab("/").is_visible("This page needs WebGPU.")
+}
+
+test "the first puzzle goes as README.md says" {
+  set_time_limit(2m)
+  tab = open_page()
+  tab.type("Commission", "2. Wide of the mark")
+  expect verdict(tab) == "A guest is getting wet!" and final_outlooks(tab) == ["Wet at 45°"]
+  drag(tab, (110.0, -0.25), (9.0, -0.25))
+  expect readings(tab)[0] == "27°" and final_outlooks(tab) == ["Should seal"]
+  wait(8s)
+  expect not tab.is_visible("This design has passed.")
+  expect becomes_true(5s, () => tab.is_visible("This design has passed."))
+  expect honors(tab) == ["2. Wide of the mark ✓"]
 }
 
 test "random clicking never breaks the page" {
